@@ -1,0 +1,21 @@
+# Notes
+
+## Open questions about the spec
+- **Is a constant its decimal text, or the double that strtod makes of it?** The spec has every
+  spelling read through strtod, so here it's the double, and so is the budget. Digits that a double
+  can't hold, past about the 17th, are dropped at no cost.
+- **Does the instrument's own rounding count against the budget?** The spec doesn't say how the
+  instrument computes, so it doesn't. The two curves are compared in exact arithmetic. An instrument
+  that works in 32-bit floats needs a margin of its own.
+- **Does "as few digits as it can" mean the fewest possible?** The spec leaves the order of trimming
+  to the builder, so it's taken to mean that the search goes on until it can drop no more.
+
+## Rules that must always hold
+1. With all the printed constants keyed in together, no reading anywhere in my range moves by more
+   than my budget.
+2. The worst error that's printed really is the worst, and it falls at the raw count that's printed.
+3. A tiny coefficient that matters at either end of my range is never trimmed away.
+4. A constant with a stray character, or with no finite value, is refused by name, and I get no
+   table. It's never read as some other number.
+5. I'm never left with a digit that could have been dropped, or given a constant that's longer than
+   the one I had.
