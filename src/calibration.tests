@@ -1,0 +1,50 @@
+fn listed(file: [u8]) -> Text {
+  parse(file).map(constant => "{constant.name}:{constant.number.text}").join(" ")
+}
+
+fn refusal(file: [u8]) -> Text {
+  _ = parse(file) catch e { return e.message() }
+  "accepted"
+}
+
+test "constants keep their names, their order and their spelling" {
+  expect listed("# A probe\n\nzero offset = -1.50\n  # Next\n\tgain=2E-3 ")
+    == "zero offset:-1.50 gain:2E-3"
+}
+
+test "a file from Windows is read" { expect listed("\u{feff}a = 1\r\nb = 2\r\n") == "a:1 b:2" }
+
+test "a bad constant is refused by name" {
+  expect refusal("a = 1\n\ngain = 1.2O5")
+    == `line 3: constant gain = "1.2O5" has a stray 'O' at character 4`
+  expect refusal("gain = 1.2#5") == `line 1: constant gain = "1.2#5" has a stray '#' at character 4`
+  expect refusal("gain = 1=5") == `line 1: constant gain = "1=5" has a stray '=' at character 2`
+  expect refusal("gain =") == `line 1: constant gain = "" has no value`
+  expect refusal("gain = 1e999") == `line 1: constant gain = "1e999" isn't finite`
+  expect refusal("gain = 1e-999")
+    == `line 1: constant gain = "1e-999" is so small that it would be read as 0`
+}
+
+test "any stray byte inside a constant is refused by name" {
+  byte = u8(each(0..256))
+  if byte is '0'..='9' | 'e' | 'E' | '\n' { return }
+  expect parse(concat(["a = 1\ngain = 1.2", [byte], "5\n"])) fails :bad_constant(
+    2,
+    "gain",
+    _,
+    :stray(_, 3),
+  )
+}
+
+test "a file that isn't a list of constants is refused" {
+  expect refusal(each("", "# Nothing\n")) == "there are no constants"
+  expect refusal(each("a = 1\n2.5", "a = 1\n = 2.5")) == "line 2: expected NAME = VALUE"
+  expect refusal("a = 1\nb = 2\na = 3") == "line 3: constant a is given twice"
+}
+
+test "damaged input is read or refused" (position: u16, new_byte: u8?) {
+  var file = copy "# A probe\na = -1.5e3\r\nb = 2\n".bytes
+  at = Int(position) % file.size
+  if new_byte is some(byte) { file[at] = byte } else { file.truncate(at) }
+  _ = refusal(file)
+}
