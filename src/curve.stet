@@ -1,0 +1,123 @@
+// Compares two calibration curves exactly. Readings and errors are in the units of exact.stet.
+
+import big { Integer }
+import ./exact
+import ./number { Number }
+
+// A range of raw counts, with both ends included.
+pub data Counts { first: Int, last: Int } where first <= last
+
+pub data Worst { error: Integer, count: Int }
+
+// What an instrument reads at a raw count. The constant term comes first.
+pub spec fn reading(constants: [Number], count: Int) -> Int {
+  if constants.size == 0 { return 0 }
+  exact.meaning(constants[0].value) + count * reading(constants[1..], count)
+}
+
+pub spec fn error_at(given: [Number], trimmed: [Number], count: Int) -> Int {
+  (reading(trimmed, count) - reading(given, count)).abs()
+}
+
+// No raw count has a larger error than `worst` says, and its count is the lowest with that error.
+pub spec fn is_worst(worst: Worst, given: [Number], trimmed: [Number], counts: Counts) -> Bool {
+  counts.first <= worst.count <= counts.last
+    and error_at(given, trimmed, worst.count) == worst.error.value()
+    and (every count in counts.first..=counts.last {
+      error_at(given, trimmed, count) <= worst.error.value()
+    })
+    and (every count in counts.first..worst.count {
+      error_at(given, trimmed, count) < worst.error.value()
+    })
+}
+
+// Compares the curves at every raw count.
+pub fn compare(given: [Number], trimmed: [Number], counts: Counts) -> Worst {
+  require given.size == trimmed.size
+  claim is_worst(result, given, trimmed, counts)
+
+  changes = List.filled_by(given.size, power => change(given[power], trimmed[power]))
+  prove every count: Int {
+    height(changes, count) == reading(trimmed, count) - reading(given, count)
+  } by {
+    changes_give_the_difference(given, trimmed, changes, count)
+  }
+
+  scan(changes, counts)
+}
+
+pub fn change(given: Number, trimmed: Number) -> Integer {
+  claim result.value() == exact.meaning(trimmed.value) - exact.meaning(given.value)
+
+  exact.units(trimmed.value).sub(exact.units(given.value))
+}
+
+proof fn changes_give_the_difference(
+  given: [Number],
+  trimmed: [Number],
+  changes: [Integer],
+  count: Int,
+) {
+  require given.size == trimmed.size == changes.size
+  require every power in 0..given.size {
+    changes[power].value()
+      == exact.meaning(trimmed[power].value) - exact.meaning(given[power].value)
+  }
+
+  claim height(changes, count) == reading(trimmed, count) - reading(given, count)
+
+  if given.size > 0 {
+    changes_give_the_difference(given[1..], trimmed[1..], changes[1..], count)
+  }
+}
+
+spec fn height(coefficients: [Integer], count: Int) -> Int {
+  if coefficients.size == 0 { return 0 }
+  coefficients[0].value() + count * height(coefficients[1..], count)
+}
+
+// Finds where the difference between the curves is furthest from zero.
+fn scan(changes: [Integer], counts: Counts) -> Worst {
+  claim counts.first <= result.count <= counts.last
+  claim height(changes, result.count).abs() == result.error.value()
+  claim every count in counts.first..=counts.last {
+    height(changes, count).abs() <= result.error.value()
+  }
+
+  claim every count in counts.first..result.count {
+    height(changes, count).abs() < result.error.value()
+  }
+
+  var worst = Worst { error: evaluate(changes, counts.first).abs(), count: counts.first }
+  for done in counts.first..counts.last {
+    invariant counts.first <= worst.count <= done
+    invariant height(changes, worst.count).abs() == worst.error.value()
+    invariant every count in counts.first..=done {
+      height(changes, count).abs() <= worst.error.value()
+    }
+
+    invariant every count in counts.first..worst.count {
+      height(changes, count).abs() < worst.error.value()
+    }
+
+    error = evaluate(changes, done + 1)
+    if error.magnitude.compare(worst.error.magnitude) > 0 {
+      worst = Worst { error: error.abs(), count: done + 1 }
+    }
+  }
+
+  worst
+}
+
+fn evaluate(coefficients: [Integer], count: Int) -> Integer {
+  claim result.value() == height(coefficients, count)
+
+  var sum = Integer.from_int(0)
+  for power, coefficient in reverse coefficients {
+    invariant sum.value() == height(coefficients[power..], count)
+
+    sum = sum.mul_int(count).add(coefficient)
+  }
+
+  sum
+}

@@ -1,0 +1,43 @@
+// Every finite double is a whole number of units of 2^-1074, the smallest step between doubles. So
+// a polynomial in whole raw counts can be worked out in those units with no rounding or overflow.
+
+import big { Integer, Nat }
+
+const unit_bits = 1074
+
+// What IEEE 754 says that a finite double's bits mean, in units.
+pub spec fn meaning(value: F64) -> Int {
+  bits = Int(value.bits())
+  exponent = bits / (1 << 52) % 2048
+  fraction = bits % (1 << 52)
+  size = if exponent == 0 { fraction } else { ((1 << 52) + fraction) * big.power(2, exponent - 1) }
+  if bits >= 1 << 63 { -size } else { size }
+}
+
+pub fn units(value: F64) -> Integer {
+  require value.is_finite()
+  claim result.value() == meaning(value)
+
+  bits = value.bits()
+  exponent = Int((bits >> 52) & 0x7ff)
+  fraction = bits & ((1 << 52) - 1)
+  significand = if exponent == 0 { fraction } else { fraction + (1 << 52) }
+  Integer.from_sign_and_magnitude(bits >> 63 == 1, Nat.from_u64(significand))
+    .shl(max(exponent - 1, 0))
+}
+
+// Returns none if the amount is too large for a double.
+pub fn nearest_float(amount: Integer) -> F64? {
+  amount.divide_to_float(Integer.from_int(1).shl(unit_bits))
+}
+
+expect units(F64.from_bits(1)) == Integer.from_int(1)
+expect units(-1.5) == Integer.from_int(-3).shl(1073)
+expect units(-0.0).is_zero()
+expect nearest_float(units(F64.max_value()).shl(1)) is none
+
+test "a double's units convert back to that double" (bits: u64, generated: F64) {
+  for value in [F64.from_bits(bits), generated] {
+    if value.is_finite() { expect nearest_float(units(value)) == value }
+  }
+}
