@@ -1,0 +1,93 @@
+import ./number
+
+fn numbers(texts: Str) -> List<Number> { texts.words().map(text => number.read(text)) }
+
+fn trimmed(given: Str, first: Int, last: Int, budget: Str) -> Text {
+  result = trim(numbers(given), Counts { first, last }, number.read(budget))
+  result.constants.map(constant => constant.text).join(" ")
+}
+
+test "a larger budget drops more digits" {
+  expect trimmed("3.14159265", 0, 9, "0") == "3.14159265"
+  expect trimmed("3.14159265", 0, 9, "0.0001") == "3.1416"
+  expect trimmed("3.14159265", 0, 9, "0.01") == "3.14"
+  expect trimmed("3.14159265", 0, 9, "1") == "3"
+  expect trimmed("3.14159265", 0, 9, "4") == "0"
+}
+
+test "an error that equals the budget is allowed, and one a hair above it isn't" {
+  expect trimmed("1.125", 0, 9, "0.125") == "1"
+  expect trimmed("1.125", 0, 9, "0.12499999999999999") == "1.1"
+}
+
+test "two cuts that each fit the budget aren't both made" {
+  expect trimmed("1.006 2", 0, 1, "0.01") == "1 2"
+  expect trimmed("1 2.007", 0, 1, "0.01") == "1 2"
+  expect trimmed("1.006 2.007", 0, 1, "0.01") == "1 2.01"
+}
+
+test "a tiny coefficient survives just where it matters" {
+  expect trimmed("5 0.01 0 3.0001e-15", 0, 65_535, "0.001") == "5 0.01 0 3e-15"
+  expect trimmed("5 0.01 0 3.0001e-15", -65_535, 0, "0.001") == "5 0.01 0 3e-15"
+  expect trimmed("5 0.01 0 3.0001e-15", 0, 4095, "0.001") == "5 0.01 0 0"
+}
+
+test "a tiny coefficient survives beside a huge one" {
+  expect trimmed("1e30 1.5e-3", 0, 1000, "0.1") == "1e30 0.0015"
+}
+
+// Dropping all three constants costs 1.125 at the count 1500, but under 1.1248 at every probe.
+test "an error between the probes is caught" {
+  expect first_probes(Counts { first: 0, last: 3100 }).all(probe => (probe - 1500).abs() >= 47)
+  expect trimmed("0.9 3e-4 -1e-7", 0, 3100, "1.1251") == "0 0 0"
+  expect trimmed("0.9 3e-4 -1e-7", 0, 3100, "1.1249") == "0 3e-4 0"
+}
+
+// A constant of up to five digits, of a size that suits its power.
+data Drawn { digits: i16, shift: Shift }
+type Shift = Int where 0 <= it <= 3
+
+fn drawn_curve(drawn: [Drawn]) -> List<Number> {
+  List.filled_by(drawn.size, power => {
+    number.read("{drawn[power].digits}e-{drawn[power].shift + 2 * power}")
+  })
+}
+
+// A plain version of the comparison, in floats, which are good to about 1e-9 on these curves.
+fn plain_worst(given: [Number], printed: [Number], counts: Counts) -> F64 {
+  var worst = 0.0
+  for count in counts.first..=counts.last {
+    var difference = 0.0
+    for power, constant in given {
+      keyed_in = printed[power].text.to_float() else panic("a printed constant is a number")
+      difference += (keyed_in - constant.value) * F64(count).powi(power)
+    }
+
+    worst = max(worst, difference.abs())
+  }
+
+  worst
+}
+
+test "the budget holds, and no constant could be shorter" (
+  drawn: [Drawn; 4],
+  first: i8,
+  width: u8,
+  hundredths: u16,
+) {
+  given = drawn_curve(drawn)
+  counts = Counts { first, last: Int(first) + width }
+  budget = number.read("{hundredths}e-2")
+  result = trim(given, counts, budget)
+  expect plain_worst(given, result.constants, counts) <= budget.value + 1e-9
+
+  for power, kept in result.constants {
+    expect kept.text.size <= given[power].text.size
+    for shorter in spelling.alternatives(given[power])
+        .filter(each => each.digits() < kept.digits()) {
+      var changed = copy result.constants
+      changed[power] = shorter
+      expect plain_worst(given, changed, counts) > budget.value - 1e-9
+    }
+  }
+}
