@@ -27,6 +27,14 @@ fn Scaled.neighbors(self, length: Int) -> [Scaled; 2] {
   ]
 }
 
+// Rounds to `length` digits. A tie goes away from zero.
+pub fn Scaled.nearest(self, length: Int) -> Scaled {
+  require 1 <= length < @length()
+
+  [inner, outer] = @neighbors(length)
+  if "{@digits.abs()}"[length] < '5' { inner } else { outer }
+}
+
 // Writes the number with an exponent only if that's shorter.
 pub fn Scaled.text(self) -> Text {
   if @digits == 0 { return "0" }
