@@ -34,7 +34,8 @@ pub fn propose(alternatives: [List<Number>], probes: [Int], budget: Integer) -> 
     budget,
   }
 
-  while search.gentlest_cut() is some(move) { search.apply(move) }
+  // Each move saves digits, or saves none and lowers the error, so this ends.
+  while (search.gentlest_cut() else search.best_trade()) is some(move) { search.apply(move) }
 
   List.filled_by(alternatives.size, power => search.in_use(power).number)
 }
@@ -74,6 +75,36 @@ fn Search.gentlest_cut(self) -> Move? {
   }
 
   best
+}
+
+// Respells two constants at once, so that their errors may cancel, or one may take a digit back for
+// the other to lose two. Returns the trade that saves most digits, and then leaves the least error.
+fn Search.best_trade(self) -> Move? {
+  zeros = List.filled(@shifts.size, Integer.from_int(0))
+  error = worst_within(@shifts, zeros, @budget) else panic("every move keeps to the budget")
+  var best = Move { picks: [], saving: 0, error }
+  for high in 0..@options.size {
+    for low in 0..high { @improve_by_trade(edit best, low, high) }
+  }
+
+  if best.picks.is_empty() { none } else { best }
+}
+
+fn Search.improve_by_trade(self, edit best: Move, low: Size, high: Size) {
+  digits = @in_use(low).digits + @in_use(high).digits
+  others = minus(minus(@shifts, @in_use(low).shifts), @in_use(high).shifts)
+  for low_option, first in @options[low] {
+    with_first = plus(others, first.shifts)
+    for high_option, second in @options[high] {
+      saving = digits - first.digits - second.digits
+      if saving < best.saving { continue }
+
+      error = worst_within(with_first, second.shifts, @budget) else continue
+      if saving == best.saving and error.compare(best.error) >= 0 { continue }
+      picks = [Pick { power: low, option: low_option }, Pick { power: high, option: high_option }]
+      best = Move { picks, saving, error }
+    }
+  }
 }
 
 // Returns the worst error of two lists of shifts together, or none if it's above the limit.

@@ -23,7 +23,7 @@ test "an error that equals the budget is allowed, and one a hair above it isn't"
 test "two cuts that each fit the budget aren't both made" {
   expect trimmed("1.006 2", 0, 1, "0.01") == "1 2"
   expect trimmed("1 2.007", 0, 1, "0.01") == "1 2"
-  expect trimmed("1.006 2.007", 0, 1, "0.01") == "1 2.01"
+  expect trimmed("1.006 2.007", 0, 1, "0.01") == "1.01 2"
 }
 
 test "a tiny coefficient survives just where it matters" {
@@ -36,11 +36,16 @@ test "a tiny coefficient survives beside a huge one" {
   expect trimmed("1e30 1.5e-3", 0, 1000, "0.1") == "1e30 0.0015"
 }
 
+// Over these counts, either cut alone costs about 0.1, but together they cost under 0.002.
+test "two cuts are made together if their errors cancel" {
+  expect trimmed("3.1 1.999", 99, 101, "0.01") == "3 2"
+}
+
 // Dropping all three constants costs 1.125 at the count 1500, but under 1.1248 at every probe.
 test "an error between the probes is caught" {
   expect first_probes(Counts { first: 0, last: 3100 }).all(probe => (probe - 1500).abs() >= 47)
   expect trimmed("0.9 3e-4 -1e-7", 0, 3100, "1.1251") == "0 0 0"
-  expect trimmed("0.9 3e-4 -1e-7", 0, 3100, "1.1249") == "0 3e-4 0"
+  expect trimmed("0.9 3e-4 -1e-7", 0, 3100, "1.1249") == "0.9 0 0"
 }
 
 // A constant of up to five digits, of a size that suits its power.
@@ -88,6 +93,25 @@ test "the budget holds, and no constant could be shorter" (
       var changed = copy result.constants
       changed[power] = shorter
       expect plain_worst(given, changed, counts) > budget.value - 1e-9
+    }
+  }
+}
+
+test "two constants get the fewest digits of any pair of spellings" (
+  drawn: [Drawn; 2],
+  first: i8,
+  width: u8,
+  hundredths: u16,
+) {
+  given = drawn_curve(drawn)
+  counts = Counts { first, last: Int(first) + width }
+  budget = number.read("{hundredths}e-2")
+  kept = trim(given, counts, budget).constants.sum(constant => constant.digits())
+
+  for offset in spelling.alternatives(given[0]) {
+    for gain in spelling.alternatives(given[1]) {
+      if offset.digits() + gain.digits() >= kept { continue }
+      expect plain_worst(given, [offset, gain], counts) > budget.value - 1e-9
     }
   }
 }
