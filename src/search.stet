@@ -6,7 +6,7 @@ import ./curve
 import ./number { Number }
 
 // One way to print a constant, and how far it moves the reading at each probe.
-data Option { number: Number, digits: Size, shifts: List<Integer> }
+data Option { digits: Size, shifts: List<Integer> }
 
 data Pick { power: Size, option: Size }
 
@@ -23,6 +23,10 @@ type Search {
 // `alternatives` has a list for each constant, which ends with a spelling of its given value.
 pub fn propose(alternatives: [List<Number>], probes: [Int], budget: Integer) -> List<Number> {
   require alternatives.all(spellings => spellings.size > 0)
+  claim result.size == alternatives.size
+  claim every power, number in result {
+    any each in alternatives[power] { identical(each, number) }
+  }
 
   var search = Search {
     options: List.filled_by(
@@ -37,7 +41,7 @@ pub fn propose(alternatives: [List<Number>], probes: [Int], budget: Integer) -> 
   // Each move saves digits, or saves none and lowers the error, so this ends.
   while (search.gentlest_cut() else search.best_trade()) is some(move) { search.apply(move) }
 
-  List.filled_by(alternatives.size, power => search.in_use(power).number)
+  List.filled_by(alternatives.size, power => alternatives[power][search.picked[power]])
 }
 
 fn options_for(spellings: [Number], power: Size, probes: [Int]) -> List<Option> {
@@ -45,7 +49,7 @@ fn options_for(spellings: [Number], power: Size, probes: [Int]) -> List<Option> 
   weights = probes.map(count => Integer.from_int(count).pow(power))
   spellings.map(number => {
     change = curve.change(given, number)
-    Option { number, digits: number.digits(), shifts: weights.map(weight => weight.mul(change)) }
+    Option { digits: number.digits(), shifts: weights.map(weight => weight.mul(change)) }
   })
 }
 

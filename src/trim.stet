@@ -1,5 +1,6 @@
 // Trims a curve's constants. The search proposes, and a comparison at every raw count decides.
 
+import big { Integer }
 import ./curve { Counts, Worst }
 import ./exact
 import ./number { Number }
@@ -23,8 +24,15 @@ pub fn trim(given: [Number], counts: Counts, budget: Budget) -> Trimmed {
     curve.error_at(given, result.constants, count) <= exact.meaning(budget.value)
   }
 
-  alternatives = given.map(constant => spelling.alternatives(constant))
+  // A constant whose own term is above the budget at either end of the range never becomes 0.
+  claim every power, constant in given {
+    if matters(constant, power, counts, exact.meaning(budget.value)) {
+      result.constants[power].value != 0.0
+    }
+  }
+
   limit = exact.units(budget.value)
+  alternatives = allowed_spellings(given, counts, limit)
   var probes = first_probes(counts)
   loop {
     constants = search.propose(alternatives, probes, limit)
@@ -35,6 +43,39 @@ pub fn trim(given: [Number], counts: Counts, budget: Budget) -> Trimmed {
     if probes.has(worst.count) { panic("the search broke the budget at a probe") }
     probes.push(worst.count)
   }
+}
+
+spec fn matters(constant: Number, power: Int, counts: Counts, budget: Int) -> Bool {
+  term_size(constant, power, counts.first) > budget
+    or term_size(constant, power, counts.last) > budget
+}
+
+spec fn term_size(constant: Number, power: Int, count: Int) -> Int {
+  (exact.meaning(constant.value) * big.power(count, power)).abs()
+}
+
+// Lists each constant's spellings. A term that matters is kept, even where another constant's
+// rounding could hide its loss.
+fn allowed_spellings(given: [Number], counts: Counts, limit: Integer) -> List<List<Number>> {
+  claim result.size == given.size
+  claim every power, constant in given {
+    if matters(constant, power, counts, limit.value()) {
+      every each in result[power] { each.value != 0.0 }
+    }
+  }
+
+  List.filled_by(given.size, power => {
+    constant = given[power]
+    may_drop = is_within(constant, power, counts.first, limit)
+      and is_within(constant, power, counts.last, limit)
+    spelling.alternatives(constant).filter(each => may_drop or each.value != 0.0)
+  })
+}
+
+fn is_within(constant: Number, power: Size, count: Int, limit: Integer) -> Bool {
+  claim result == (term_size(constant, power, count) <= limit.value())
+
+  exact.units(constant.value).mul(Integer.from_int(count).pow(power)).abs().compare(limit) <= 0
 }
 
 // The ends come first, since that's where most spellings that are too short show it.

@@ -32,6 +32,11 @@ test "a tiny coefficient survives just where it matters" {
   expect trimmed("5 0.01 0 3.0001e-15", 0, 4095, "0.001") == "5 0.01 0 0"
 }
 
+// The square term is worth about 0.1 here, which rounding 2.9 up to 3 would make up for.
+test "a tiny coefficient survives even if another's rounding could stand in for it" {
+  expect trimmed("2.9 0 1e-7", 990, 1010, "0.01") == "2.9 0 1e-7"
+}
+
 test "a tiny coefficient survives beside a huge one" {
   expect trimmed("1e30 1.5e-3", 0, 1000, "0.1") == "1e30 0.0015"
 }
@@ -41,11 +46,11 @@ test "two cuts are made together if their errors cancel" {
   expect trimmed("3.1 1.999", 99, 101, "0.01") == "3 2"
 }
 
-// Dropping all three constants costs 1.125 at the count 1500, but under 1.1248 at every probe.
+// Rounding to "10 0.01 1e-5" costs 1.125 at the count 1500, but under 1.1248 at every probe.
 test "an error between the probes is caught" {
   expect first_probes(Counts { first: 0, last: 3100 }).all(probe => (probe - 1500).abs() >= 47)
-  expect trimmed("0.9 3e-4 -1e-7", 0, 3100, "1.1251") == "0 0 0"
-  expect trimmed("0.9 3e-4 -1e-7", 0, 3100, "1.1249") == "0.9 0 0"
+  expect trimmed("10.9 0.0103 9.9e-6", 0, 3100, "1.1251") == "10 0.01 1e-5"
+  expect trimmed("10.9 0.0103 9.9e-6", 0, 3100, "1.1249") == "11 0.01 1e-5"
 }
 
 // A constant of up to five digits, of a size that suits its power.
@@ -74,6 +79,12 @@ fn plain_worst(given: [Number], printed: [Number], counts: Counts) -> F64 {
   worst
 }
 
+// The spellings that a constant may have. They include 0 only if its term is within the budget.
+fn plain_choices(constant: Number, power: Int, counts: Counts, budget: Number) -> List<Number> {
+  largest = constant.value.abs() * F64(max(counts.first.abs(), counts.last.abs())).powi(power)
+  spelling.alternatives(constant).filter(each => each.value != 0.0 or largest < budget.value - 1e-9)
+}
+
 test "the budget holds, and no constant could be shorter" (
   drawn: [Drawn; 4],
   first: i8,
@@ -88,7 +99,7 @@ test "the budget holds, and no constant could be shorter" (
 
   for power, kept in result.constants {
     expect kept.text.size <= given[power].text.size
-    for shorter in spelling.alternatives(given[power])
+    for shorter in plain_choices(given[power], power, counts, budget)
         .filter(each => each.digits() < kept.digits()) {
       var changed = copy result.constants
       changed[power] = shorter
@@ -108,8 +119,8 @@ test "two constants get the fewest digits of any pair of spellings" (
   budget = number.read("{hundredths}e-2")
   kept = trim(given, counts, budget).constants.sum(constant => constant.digits())
 
-  for offset in spelling.alternatives(given[0]) {
-    for gain in spelling.alternatives(given[1]) {
+  for offset in plain_choices(given[0], 0, counts, budget) {
+    for gain in plain_choices(given[1], 1, counts, budget) {
       if offset.digits() + gain.digits() >= kept { continue }
       expect plain_worst(given, [offset, gain], counts) > budget.value - 1e-9
     }
