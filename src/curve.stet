@@ -1,8 +1,12 @@
 // Compares two calibration curves exactly. Readings and errors are in the units of exact.stet.
 
 import big { Integer }
+import parallel
 import ./exact
 import ./number { Number }
+
+// Enough work to be worth handing to another core.
+const counts_per_part = 1 << 14
 
 // A range of raw counts, with both ends included.
 pub data Counts { first: Int, last: Int } where first <= last
@@ -43,7 +47,7 @@ pub fn compare(given: [Number], trimmed: [Number], counts: Counts) -> Worst {
     changes_give_the_difference(given, trimmed, changes, count)
   }
 
-  scan(changes, counts)
+  scan_in_parts(changes, counts, counts_per_part)
 }
 
 pub fn change(given: Number, trimmed: Number) -> Integer {
@@ -76,17 +80,36 @@ spec fn height(coefficients: [Integer], count: Int) -> Int {
   coefficients[0].value() + count * height(coefficients[1..], count)
 }
 
-// Finds where the difference between the curves is furthest from zero.
-fn scan(changes: [Integer], counts: Counts) -> Worst {
-  claim counts.first <= result.count <= counts.last
-  claim height(changes, result.count).abs() == result.error.value()
-  claim every count in counts.first..=counts.last {
-    height(changes, count).abs() <= result.error.value()
-  }
+// `is_worst`, said of the difference between the curves.
+spec fn is_peak(worst: Worst, changes: [Integer], counts: Counts) -> Bool {
+  counts.first <= worst.count <= counts.last
+    and height(changes, worst.count).abs() == worst.error.value()
+    and (every count in counts.first..=counts.last {
+      height(changes, count).abs() <= worst.error.value()
+    })
+    and (every count in counts.first..worst.count {
+      height(changes, count).abs() < worst.error.value()
+    })
+}
 
-  claim every count in counts.first..result.count {
-    height(changes, count).abs() < result.error.value()
-  }
+// Halves the range until its parts are short, and scans those on all cores.
+fn scan_in_parts(changes: [Integer], counts: Counts, part_size: Int) -> Worst {
+  require part_size >= 1
+  claim is_peak(result, changes, counts)
+
+  width = i128(counts.last) - counts.first
+  if width < part_size { return scan(changes, counts) }
+
+  middle = Int(counts.first + width / 2)
+  (low, high) = parallel.both_complete(
+    () => scan_in_parts(changes, Counts { ..counts, last: middle }, part_size),
+    () => scan_in_parts(changes, Counts { ..counts, first: middle + 1 }, part_size),
+  )
+  if high.error.compare(low.error) > 0 { high } else { low }
+}
+
+fn scan(changes: [Integer], counts: Counts) -> Worst {
+  claim is_peak(result, changes, counts)
 
   var worst = Worst { error: evaluate(changes, counts.first).abs(), count: counts.first }
   for done in counts.first..counts.last {

@@ -46,3 +46,9 @@ test "matches whole-number arithmetic" (given: [i8; 3], trimmed: [i8; 3], first:
   trimmed_text = trimmed.map(n => "{n}").join(" ")
   expect worst_of(given_text, trimmed_text, first, last) == (F64(expected.0), expected.1)
 }
+
+test "a scan in parts finds what one scan does" (small: [i8; 3], first: i8, width: u8) {
+  changes = small.map(n => Integer.from_int(n))
+  counts = Counts { first, last: Int(first) + width }
+  expect scan_in_parts(changes, counts, each(1, 7)) == scan(changes, counts)
+}
