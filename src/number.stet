@@ -20,7 +20,11 @@ pub fn Flaw.description(self) -> Text {
 
 // A character outside ASCII may be invisible, or look just like a minus sign, so it gets its code.
 fn identify(character: Char) -> Text {
-  if character is '!'..='~' { "'{character}'" } else { "U+{Int(character).hex(4).upper_ascii()}" }
+  match character {
+    ' ' => "space"
+    '!'..='~' => "'{character}'"
+    else => "U+{Int(character).hex(4).upper_ascii()}"
+  }
 }
 
 const decimal_characters = ascii_set("0123456789+-.eE")

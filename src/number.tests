@@ -41,6 +41,7 @@ test "a text with no usable value is refused" {
 
 test "a flaw names a character that may not show" {
   expect Flaw.stray('O', 3).description() == "has a stray 'O' at character 4"
+  expect Flaw.stray(' ', 4).description() == "has a stray space at character 5"
   expect Flaw.stray('−', 0).description() == "has a stray U+2212 at character 1"
 }
 
