@@ -20,5 +20,18 @@
 3. A tiny coefficient that matters at either end of my range is never trimmed away.
 4. A constant with a stray character, or with no finite value, is refused by name, and I get no
    table. It's never read as some other number.
-5. I'm never left with a digit that could have been dropped, or given a constant that's longer than
-   the one I had.
+5. No one constant could be rounded any shorter without breaking rule 1 or 3, and none is longer to
+   key in than the one I had.
+
+## Other rules
+- Digits are significant digits. 0 has none, 1200 and 0.0012 have two, and 1.200 has four.
+- A constant is printed with an exponent only where that's shorter.
+- Hexadecimal is refused, though strtod reads it, since "0x12" is more likely a slip for "0.12".
+- A constant that isn't 0, but is so small that strtod reads it as 0, is refused.
+- A `#` after a value is a stray character, and doesn't start a comment.
+- A name that's given twice is refused, and so is a file with no constants. Only the first fault in
+  a file is reported.
+- Raw counts are whole numbers, which may be negative, and the range includes both ends.
+- The budget is an absolute error, and may be 0. An error that equals it is allowed.
+- The worst error has no sign. It's rounded to six digits, or more if that would put it above the
+  budget.
