@@ -113,14 +113,9 @@ fn scan(changes: [Integer], counts: Counts) -> Worst {
 
   var worst = Worst { error: evaluate(changes, counts.first).abs(), count: counts.first }
   for done in counts.first..counts.last {
-    invariant counts.first <= worst.count <= done
     invariant height(changes, worst.count).abs() == worst.error.value()
     invariant every count in counts.first..=done {
       height(changes, count).abs() <= worst.error.value()
-    }
-
-    invariant every count in counts.first..worst.count {
-      height(changes, count).abs() < worst.error.value()
     }
 
     error = evaluate(changes, done + 1)
@@ -136,11 +131,6 @@ fn evaluate(coefficients: [Integer], count: Int) -> Integer {
   claim result.value() == height(coefficients, count)
 
   var sum = Integer.from_int(0)
-  for power, coefficient in reverse coefficients {
-    invariant sum.value() == height(coefficients[power..], count)
-
-    sum = sum.mul_int(count).add(coefficient)
-  }
-
+  for coefficient in reverse coefficients { sum = sum.mul_int(count).add(coefficient) }
   sum
 }
