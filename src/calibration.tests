@@ -42,6 +42,12 @@ test "a file that isn't a list of constants is refused" {
   expect refusal("a = 1\nb = 2\na = 3") == "line 3: constant a is given twice"
 }
 
+test "a lone carriage return can't hide a constant in a comment or a name" {
+  expect refusal(each("a = 1\n# Gain\rb = 2\nc = 3", "a = 1\n2\rc = 3"))
+    == "line 2: a carriage return needs a line feed after it"
+  expect listed("# Converted twice\r\r\na = 1\r\r\n") == "a:1"
+}
+
 test "damaged input is read or refused" (position: u16, new_byte: u8?) {
   var file = copy "# A probe\na = -1.5e3\r\nb = 2\n".bytes
   at = Int(position) % file.size
