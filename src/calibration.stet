@@ -23,7 +23,66 @@ pub fn Refusal.message(self) -> Text {
   }
 }
 
+// Every line that isn't blank or a comment has to give a constant.
+pub spec fn is_entry(line: Str) -> Bool { not line.is_blank() and not line.trim().starts_with("#") }
+
+pub spec fn name_in(line: Str) -> Str { line.cut('=').0.trim() }
+
+pub spec fn value_in(line: Str) -> Str { (line.cut('=').1 else "").trim() }
+
+// Each entry gives one constant, with its name and its very text. The first is the constant term.
+pub spec fn are_constants_of(constants: [Constant], lines: [Str]) -> Bool {
+  entries = lines.filter(line => is_entry(line))
+  constants.size == entries.size and every power, entry in entries {
+    constants[power].name == name_in(entry) and constants[power].number.text == value_in(entry)
+  }
+}
+
 pub fn parse(file: [u8]) -> List<Constant> fails Refusal {
+  spec lines = file.utf8_lossy().trim_prefix("\u{feff}").lines()
+  claim if succeeds { are_constants_of(result, lines) }
+
+  // No name is given twice.
+  claim if succeeds {
+    every power, constant in result {
+      every lower in result[..power] { lower.name != constant.name }
+    }
+  }
+
+  // A file is never accepted if a value has a stray character.
+  claim if succeeds {
+    every line in lines {
+      if is_entry(line) { number.is_decimal_text(value_in(line)) }
+    }
+  }
+
+  // The constant that's named is the one whose value was refused, and the line is its own.
+  claim if fails :bad_constant(line, name, text, _) {
+    1 <= line <= lines.size
+      and is_entry(lines[line - 1])
+      and name == name_in(lines[line - 1])
+      and text == value_in(lines[line - 1])
+      and number.read(text: text) failed _
+  }
+
+  // A value that's refused is never skipped, or reported as something else.
+  claim if number.read failed _ { fails :bad_constant(_, _, _, _) }
+
+  // A file is refused for no other reason than one that's true of it.
+  claim if fails :no_constants { lines.filter(line => is_entry(line)).size == 0 }
+  claim if fails :no_name(line) {
+    1 <= line <= lines.size
+      and is_entry(lines[line - 1])
+      and (not lines[line - 1].has('=') or name_in(lines[line - 1]).size == 0)
+  }
+
+  claim if fails :hidden_line(line) { 1 <= line <= lines.size and lines[line - 1].has('\r') }
+  claim if fails :repeated_name(line, name) {
+    1 <= line <= lines.size
+      and name == name_in(lines[line - 1])
+      and any earlier in lines[..line - 1] { is_entry(earlier) and name == name_in(earlier) }
+  }
+
   // A byte that isn't UTF-8 becomes U+FFFD, so that its constant can still be refused by name.
   contents = file.utf8_lossy()
   var constants = List<Constant>()

@@ -54,3 +54,71 @@ test "damaged input is read or refused" (position: u16, new_byte: u8?) {
   if new_byte is some(byte) { file[at] = byte } else { file.truncate(at) }
   _ = refusal(file)
 }
+
+type Filler = nothing | blank | spaces | comment | old_constant
+type Gap = tight | space | tab
+data Entry { above: Filler, gap: Gap, is_crlf: Bool, bits: u64 }
+type Entries = List<Entry> where 1 <= it.size <= 24
+
+table filler_text(filler: Filler) -> Str {
+  :nothing      => ""
+  :blank        => "\n"
+  :spaces       => " \t\r\n"
+  :comment      => "# In µV\n"
+  :old_constant => "  #c0 = 1.5\n"
+}
+
+table gap_text(gap: Gap) -> Str {
+  :tight => ""
+  :space => " "
+  :tab   => "\t"
+}
+
+// Clearing one bit of the exponent leaves a finite value.
+fn Entry.value(self) -> F64 { F64.from_bits(@bits & ~(1 << 52)) }
+
+// Writes a file in which the constant of power N is named cN, and has the Nth of the values.
+fn file_of(entries: [Entry], values: [Text]) -> Text {
+  var file = ""
+  for power, entry in entries {
+    gap = gap_text(entry.gap)
+    file.add("{filler_text(entry.above)}{gap}c{power}{gap}={gap}{values[power]}{gap}")
+    file.add(if entry.is_crlf { "\r\n" } else { "\n" })
+  }
+
+  file
+}
+
+test "each constant of a file is read once, at its own power" (entries: Entries) {
+  values = entries.map(entry => "{entry.value()}")
+  file = file_of(entries, values)
+  constants = parse(each(file[..], file.trim_end(), "\u{feff}{file}# The end"))
+  expect constants.size == entries.size
+  for power, Constant { name, number } in constants {
+    expect name == "c{power}"
+    expect number.text == values[power] and number.value == entries[power].value()
+  }
+}
+
+test "a stray character anywhere in any constant is refused by that name" (
+  entries: Entries,
+  which: u8,
+  position: u8,
+  stray: Char,
+) {
+  // These could belong to a number, or to the space around it.
+  if "0123456789+-.eE \t\r\n\u{c}".char_list().has(stray) { return }
+
+  var values = entries.map(entry => "{entry.value()}")
+  power = Int(which) % values.size
+  at = Int(position) % (values[power].size + 1)
+  values[power].insert(at, "{stray}")
+  line = 1 + power + entries[..power + 1].count(entry => entry.above != :nothing)
+  _ = parse(file_of(entries, values)) catch refusal {
+    expect refusal is :bad_constant(found_line, name, text, _)
+      and (found_line, name, text) == (line, "c{power}", values[power])
+    return
+  }
+
+  panic("the file was accepted")
+}

@@ -5,6 +5,11 @@ import ./strtod { Strtod }
 // Only `read` makes one, so the text that's printed and the value that's checked can't differ.
 pub type Number { pub readonly text: Text, pub readonly value: F64 }
   claim @value.is_finite()
+  claim is_decimal_text(@text)
+
+pub spec fn is_decimal_text(text: Str) -> Bool {
+  text.size > 0 and every byte in text.bytes { byte is '0'..='9' | '+' | '-' | '.' | 'e' | 'E' }
+}
 
 // Why a text isn't a Number.
 pub type Flaw = empty | stray(character: Char, at: Size) | not_finite | too_small
@@ -38,8 +43,11 @@ pub fn read(text: Str) -> Number fails Flaw {
       }
   }
 
-  claim if succeeds {
-    every byte in text.bytes { byte is '0'..='9' | '+' | '-' | '.' | 'e' | 'E' }
+  // A good number is never refused. Whether a 0 is too small a number is left to the tests.
+  claim every Strtod.parse(_) returned parsed {
+    if is_decimal_text(text) and parsed.consumed == text.size and parsed.value.is_finite() {
+      succeeds or (parsed.value == 0.0 and fails :too_small)
+    }
   }
 
   if text.is_empty() { fail Flaw.empty }
