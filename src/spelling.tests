@@ -1,3 +1,7 @@
+import random
+import ./drawn
+import ./plain
+
 fn listed(text: Str) -> Text {
   alternatives(number.read(text)).map(each => each.text).join(" ")
 }
@@ -42,4 +46,56 @@ test "any constant can be kept, and no spelling of it is longer" (bits: u64, gen
     expect found.last()?.value == value
     expect found.all(each => each.text.size <= given.text.size and each.digits() <= given.digits())
   }
+}
+
+fn expect_every_rounding(given: Str) {
+  found = alternatives(number.read(given))
+  roundings = plain.roundings(given)
+  for each in found {
+    expect each.value == plain.value(each.text) and each.digits() == plain.digits(each.text)
+    expect each.text.size <= given.size
+    expect roundings.any(rounding => plain.value(rounding) == each.value)
+  }
+
+  // A rounding is only of use if it's shorter than a spelling of the very same double.
+  exact = found[found.size - 1]
+  expect exact.value == plain.value(given)
+  missing = roundings.filter(rounding => {
+    length = plain.digits(rounding)
+    length < exact.digits()
+      and not found.any(each => each.value == plain.value(rounding) and each.digits() <= length)
+  })
+
+  expect missing == []
+}
+
+test "the spellings are just the roundings of the given text" (seed: u64) {
+  var rng = random.new(seed)
+  for magnitude in [rng.between(-3, 3), rng.between(-40, 20), rng.between(-323, 307)] {
+    expect_every_rounding(drawn.constant(edit rng, magnitude))
+  }
+}
+
+// These have the least room, and sit where an exponent gains or loses a character.
+test "a short constant has every rounding that fits" {
+  sign = each("", "-")
+  for figures in ["1", "15", "95", "99", "101", "129", "199", "950", "995", "999", "9999"] {
+    for exponent in ["", "e1", "e7", "e8", "e9", "e97", "e98", "e99", "e-9", "e-10", "e-12"] {
+      for point in ["", ".", ".00"] { expect_every_rounding("{sign}{point}{figures}{exponent}") }
+    }
+  }
+}
+
+test "a constant at a double's limits has every rounding" {
+  expect_every_rounding(
+    each(
+      "1.7976931348623157e308",
+      "2.2250738585072014e-308",
+      "4.9406564584124654e-324",
+      "1.5e-323",
+      "9.999999999999999e22",
+      "9007199254740993",
+      "0.29999999999999999",
+    )
+  )
 }

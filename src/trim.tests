@@ -1,4 +1,5 @@
 import ./number
+import ./plain
 
 fn numbers(texts: Str) -> List<Number> { texts.words().map(text => number.read(text)) }
 
@@ -82,7 +83,9 @@ fn plain_worst(given: [Number], printed: [Number], counts: Counts) -> F64 {
 // The spellings that a constant may have. They include 0 only if its term is within the budget.
 fn plain_choices(constant: Number, power: Int, counts: Counts, budget: Number) -> List<Number> {
   largest = constant.value.abs() * F64(max(counts.first.abs(), counts.last.abs())).powi(power)
-  spelling.alternatives(constant).filter(each => each.value != 0.0 or largest < budget.value - 1e-9)
+  plain.roundings(constant.text)
+    .map(text => number.read(text))
+    .filter(each => each.value != 0.0 or largest < budget.value - 1e-9)
 }
 
 test "the budget holds, and no constant could be shorter" (

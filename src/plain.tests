@@ -1,0 +1,61 @@
+// A slow, plain model of the rules, for other tests to compare with. It works on the texts that a
+// user reads and keys in. It imports none of the program, and reads numbers without strtod.
+
+import big { Integer }
+
+pub fn value(text: Str) -> F64 { text.to_float() else panic("{text} isn't a number") }
+
+// The number `sign` `figures` * 10^`exponent`. Its figures don't start with 0.
+data Decimal { sign: Text, figures: Text, exponent: Int }
+
+fn Decimal.of(text: Str) -> Decimal {
+  lower = text.lower_ascii()
+  (mantissa, exponent) = lower.cut('e')
+  (whole, fraction) = mantissa.trim_prefix("+").trim_prefix("-").cut('.')
+  var figures = "{whole}{fraction else ""}"
+  while figures.starts_with("0") { figures = "{figures[1..]}" }
+  Decimal {
+    sign: if text.starts_with("-") { "-" } else { "" },
+    figures,
+    exponent: ((exponent else "0").to_int() else panic("an exponent")) - (fraction else "").size,
+  }
+}
+
+// Tries the point in every place, with an exponent and without one.
+fn Decimal.shortest_text(self) -> Text {
+  figures = @figures.trim_chars("0")
+  exponent = @exponent + @figures.size - figures.size
+  var texts: List<Text> = ["{figures}e{exponent}"]
+  if exponent >= 0 { texts.push("{figures}{"0".repeat(exponent)}") }
+  if -exponent > figures.size { texts.push(".{figures.pad_start(-exponent, '0')}") }
+  for point in 0..figures.size {
+    power = exponent + figures.size - point
+    texts.push("{figures[..point]}.{figures[point..]}{if power == 0 { "" } else { "e{power}" }}")
+  }
+
+  "{@sign}{texts.min_by(text => text.size) else panic("there's a text")}"
+}
+
+// Significant digits, as NOTES.md counts them.
+pub fn digits(text: Str) -> Size {
+  figures = Decimal.of(text).figures
+  if text.has('.') { figures.size } else { figures.trim_chars("0").size }
+}
+
+// Every finite rounding of a constant that's no longer to key in: 0, and down and up at each of its
+// digits. The last digit is among them, which gives the constant itself.
+pub fn roundings(given: Str) -> List<Text> {
+  Decimal { sign, figures, exponent } = Decimal.of(given)
+  var texts: List<Text> = ["0"]
+  for length in 1..=figures.size {
+    down = Integer.parse_decimal(figures[..length]) else panic("figures are digits")
+    is_exact = figures[length..].trim_chars("0").is_empty()
+    for kept in [down, down.add_int(if is_exact { 0 } else { 1 })] {
+      rounded = Decimal { sign, figures: "{kept}", exponent: exponent + figures.size - length }
+      text = rounded.shortest_text()
+      if text.size <= given.size and text.to_float() is not none { texts.push_unique(text) }
+    }
+  }
+
+  texts
+}
