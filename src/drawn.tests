@@ -1,7 +1,8 @@
-// Draws constants like those that people inherit. Stet's own generated numbers lean toward small
-// ones, so a test takes a seed and draws from that.
+// Draws constants and sensors like those that people inherit. Stet's own generated numbers lean
+// toward small ones, so a test takes a seed and draws from that.
 
 import random { Rng }
+import ./plain { Sensor }
 
 // A constant of about 10^`magnitude`. Most have 9 to 17 digits, and some have fewer, or more than a
 // double holds. Runs of 9 and 0 make carries and exact roundings common.
@@ -28,4 +29,35 @@ pub fn constant(edit rng: Rng, magnitude: Int) -> Text {
   }
 
   "{sign}{unsigned}"
+}
+
+// A curve of up to seven constants. Some terms make up the reading, some are near the budget, and
+// some don't matter. test/sensors.py has the ranges that are too long to scan in a test.
+pub fn sensor(edit rng: Rng) -> Sensor {
+  far = rng.between(1 << 16, 1 << 32)
+  (first, last) = match rng.below(6) {
+    0 => (0, 4095)
+    1 => (-512, 511)
+    2 => (-rng.below(2000), rng.below(100))
+    3 => (far, far + rng.below(500))
+    4 => (-far - rng.below(500), -far)
+    else => (far % 100, far % 100 + rng.below(3))
+  }
+
+  count_magnitude = F64(max(max(first.abs(), last.abs()), 1)).log10()
+  reading_magnitude = rng.between(-3, 6)
+  var constants = List<Text>()
+  for power in 0..rng.between(1, 7) {
+    term_magnitude = reading_magnitude - if rng.chance(0.5) { 0 } else { rng.below(12) }
+    magnitude = term_magnitude - (count_magnitude * F64(power)).to_int_clamped(0, 99)
+    constants.push(if rng.chance(0.1) { "0.0" } else { constant(edit rng, magnitude) })
+  }
+
+  budget = if rng.chance(0.05) {
+    "0"
+  } else {
+    "{rng.between(1, 999)}e{reading_magnitude - 2 - rng.below(17)}"
+  }
+
+  Sensor { constants, first, last, budget }
 }

@@ -59,3 +59,76 @@ pub fn roundings(given: Str) -> List<Text> {
 
   texts
 }
+
+// What a user gives the program.
+pub data Sensor { constants: List<Text>, first: Int, last: Int, budget: Text }
+
+// The double that a text means, times 2^1074. Doubling a double is exact.
+pub fn exactly(text: Str) -> Integer {
+  var scaled = value(text), doublings = 0
+  while scaled != scaled.floor() {
+    scaled *= 2.0
+    doublings += 1
+  }
+
+  (Integer.from_float(scaled) else panic("a value is finite")).shl(1074 - doublings)
+}
+
+fn term(coefficient: Integer, power: Size, count: Int) -> Integer {
+  coefficient.mul(Integer.from_int(count).pow(power))
+}
+
+fn error_at(changes: [Integer], count: Int) -> Integer {
+  var sum = Integer.from_int(0)
+  for power, change in changes { sum = sum.add(term(change, power, count)) }
+  sum.abs()
+}
+
+fn Sensor.changes(self, keyed_in: [Text]) -> List<Integer> {
+  List.filled_by(@constants.size, power => exactly(keyed_in[power]).sub(exactly(@constants[power])))
+}
+
+// Returns the worst error, on the scale of `exactly`, and the lowest count that has it.
+pub fn Sensor.worst(self, keyed_in: [Text]) -> (Integer, Int) {
+  changes = @changes(keyed_in)
+  var worst = (Integer.from_int(0), @first)
+  for count in @first..=@last {
+    error = error_at(changes, count)
+    if error.compare(worst.0) > 0 { worst = (error, count) }
+  }
+
+  worst
+}
+
+// Rule 1.
+pub fn Sensor.keeps_budget(self, keyed_in: [Text]) -> Bool {
+  changes = @changes(keyed_in)
+  budget = exactly(@budget)
+
+  // Trying the last count first only saves time.
+  error_at(changes, @last).compare(budget) <= 0
+    and every count in @first..=@last { error_at(changes, count).compare(budget) <= 0 }
+}
+
+// Rule 3.
+pub fn Sensor.keeps_terms(self, keyed_in: [Text]) -> Bool {
+  every power, given in @constants {
+    value(keyed_in[power]) != 0.0 or [@first, @last].all(count => {
+      term(exactly(given), power, count).abs().compare(exactly(@budget)) <= 0
+    })
+  }
+}
+
+// Rule 5. Lists each rounding of one constant that would save a digit and keep rules 1 and 3.
+pub fn Sensor.missed_cuts(self, keyed_in: [Text]) -> List<Text> {
+  var missed = List<Text>()
+  for power, given in @constants {
+    for shorter in roundings(given).filter(text => digits(text) < digits(keyed_in[power])) {
+      var changed = copy keyed_in
+      changed[power] = shorter
+      if @keeps_terms(changed) and @keeps_budget(changed) { missed.push("{given} to {shorter}") }
+    }
+  }
+
+  missed
+}

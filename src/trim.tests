@@ -1,5 +1,7 @@
+import random
+import ./drawn as inherited
 import ./number
-import ./plain
+import ./plain { Sensor }
 
 fn numbers(texts: Str) -> List<Number> { texts.words().map(text => number.read(text)) }
 
@@ -128,4 +130,34 @@ test "two constants get the fewest digits of any pair of spellings" (
       expect plain_worst(given, [offset, gain], counts) > budget.value - 1e-9
     }
   }
+}
+
+fn expect_rules(sensor: Sensor) {
+  kept = trimmed(sensor.constants.join(" "), sensor.first, sensor.last, sensor.budget)
+    .words()
+    .map(text => "{text}")
+  expect sensor.keeps_budget(kept) and sensor.keeps_terms(kept)
+  expect sensor.missed_cuts(kept) == []
+  expect every power, given in sensor.constants { kept[power].size <= given.size }
+}
+
+test "constants of real length keep the budget, and none could be shorter" (seed: u64) {
+  var rng = random.new(seed)
+  expect_rules(inherited.sensor(edit rng))
+}
+
+test "the rules hold at the limits of a double and of a count" {
+  given = each(
+    "1.7976931348623157e308 -1.7976931348623157e308",
+    "4.9406564584124654e-324 1.5e-323 -2.2250738585072014e-308",
+    "1.2345678901234567e300 -0.0 9.8765432109876543e-300",
+  )
+  first = each(Int.min_value(), -1, Int.max_value() - 2)
+  budget = each("0", "5e-324", "1", "1.7976931348623157e308")
+  expect_rules(Sensor {
+    constants: given.words().map(text => "{text}"),
+    first,
+    last: first + 2,
+    budget,
+  })
 }
