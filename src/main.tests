@@ -1,5 +1,9 @@
 // These tests run the real main, and the real strtod, on a simulated machine.
+import big { Integer }
+import random
 import server/scenarios { CommandResult, run_command, start_command }
+import ./drawn
+import ./plain { Sensor }
 
 const probe = "offset = 5.0012345\ngain = 0.010000123\nbend = 0\ncubic = 3.0001e-15\n"
 
@@ -69,5 +73,83 @@ test "a reader that goes away ends the tool with 141" with scenarios {
     process = start_command("probe --from 0 --to 9 --budget 1")
     process.close_output()
     expect process.wait_for_exit(1m) == 141
+  })
+}
+
+fn file_of(sensor: Sensor) -> Text {
+  var file = "# A drawn sensor\n"
+  for power, given in sensor.constants { file.add("c{power} = {given}\n") }
+  file
+}
+
+fn arguments_of(sensor: Sensor) -> Text {
+  "- --from {sensor.first} --to {sensor.last} --budget {sensor.budget}"
+}
+
+// Checks each row of the table, and returns the constants that a user would key in.
+fn read_table(rows: [Str], sensor: Sensor) -> List<Text> {
+  expect rows[0].words().list() == ["constant", "term", "given", "digits", "trimmed", "digits"]
+  expect rows.size == sensor.constants.size + 1
+  List.filled_by(sensor.constants.size, power => {
+    given = sensor.constants[power]
+    cells = rows[power + 1].words().map(cell => "{cell}")
+    kept = cells[4]
+    expected_term = match power {
+      0 => "1"
+      1 => "x"
+      else => "x^{power}"
+    }
+
+    expect cells
+      == ["c{power}", expected_term, given, "{plain.digits(given)}", kept, "{plain.digits(kept)}"]
+    expect kept.size <= given.size
+    kept
+  })
+}
+
+// Half a unit of the sixth digit is at most one part in 200,000. The extra part in 2^50 is for
+// reading the shown text as a double.
+fn is_shown_as(error: Integer, shown: Str) -> Bool {
+  distance = plain.exactly(shown).sub(error).abs()
+  distance.mul_int(200_000).compare(error.add(error.mul_int(200_000).shr(50))) <= 0
+}
+
+test "what's printed keeps every rule" (seed: u64) with scenarios {
+  var rng = random.new(seed)
+  sensor = drawn.sensor(edit rng)
+  with_tool(() => {
+    result = run_command(arguments_of(sensor), input: file_of(sensor))
+    expect result.exit_code == 0 and result.stderr == ""
+    (rows, some(summary)) = result.stdout.cut_text("\n\n") else panic("there's no summary")
+
+    keyed_in = read_table(rows.lines(), sensor)
+    expect sensor.keeps_budget(keyed_in) and sensor.keeps_terms(keyed_in)
+    expect sensor.missed_cuts(keyed_in) == []
+
+    (error, count) = sensor.worst(keyed_in)
+    shown = summary.lines()[2].words().list()[2]
+    expect is_shown_as(error, shown) and plain.value(shown) <= plain.value(sensor.budget)
+
+    digits_given = sensor.constants.sum(text => plain.digits(text))
+    digits_kept = keyed_in.sum(text => plain.digits(text))
+    expect summary == """
+      Digits:       {digits_given} given, {digits_kept} kept
+      Budget:       {sensor.budget} at every raw count from {sensor.first} to {sensor.last}
+      Worst error:  {shown} at raw count {count}
+
+      """
+  })
+}
+
+test "a slip in any constant is refused by name, with no table" (seed: u64) with scenarios {
+  var rng = random.new(seed), sensor = drawn.sensor(edit rng)
+  power = rng.below(sensor.constants.size)
+  slip = ["O", "l", ",", "#", "=", "x", "f", "\u{a0}", "−", "..", "ee"][rng.below(11)]
+  sensor.constants[power].insert(rng.below(sensor.constants[power].size + 1), slip)
+  with_tool(() => {
+    result = run_command(arguments_of(sensor), input: file_of(sensor))
+    expect result.exit_code == 1 and result.stdout == ""
+    expect result.stderr.starts_with("trimcal: line {power + 2}: constant c{power} = ")
+    expect result.stderr.contains(" has a stray ")
   })
 }
