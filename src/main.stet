@@ -34,7 +34,26 @@ fn read_budget(text: Str) -> Budget {
   Budget.of(value) else fail Failure.cannot_start("--budget \"{text}\" is negative")
 }
 
+// Only `run` and --help print anything.
+claim never uses Stdout except [run, cli.read, cli.report]
+
 fn run(options: Options) {
+  // All that's printed is one report, for the file that was read and the user's range and budget.
+  claim if succeeds {
+    any report.text(given, _, counts, budget) returned text {
+      io.printed() == text.bytes
+        and counts.first == options.from
+        and counts.last == options.to
+        and budget.text == options.budget
+        and any io.Reader.read_all(_, _) returned file {
+          calibration.are_constants_of(given, file.utf8_lossy().trim_prefix("\u{feff}").lines())
+        }
+    }
+  }
+
+  // If the constants are refused, so is the run, and there's no table.
+  claim if calibration.parse failed _ { fails :refused(_) and io.printed() == [] }
+
   budget = read_budget(options.budget)
   counts = Counts { first: options.from, last: options.to }
   file = io.reader_or_stdin(options.file.path()).read_all() catch e {
@@ -55,6 +74,16 @@ fn report_error(exit_code: u8, message: Str) -> u8 {
 }
 
 fn main() -> u8 {
+  claim run.calls.size <= 1
+  claim before run(options) {
+    any cli.read<Options>(_, _, _, _, _) returned given {
+      options.from == given.from and options.to == given.to and options.budget == given.budget
+    }
+  }
+
+  // The exit code is never 0 after a refusal.
+  claim if run failed _ { result != 0 }
+
   options = cli.read<Options>("trimcal") catch e { return cli.report(e) }
   run(options) catch failure {
     return match failure {

@@ -11,25 +11,69 @@ import ./trim { Trimmed }
 // The worst error is shown to this many digits.
 const error_digits = 6
 
+// Below the heading, each constant has one row, in order, with its power and both its texts.
+spec fn are_rows_of(rows: [List<Text>], given: [Constant], kept: [Number]) -> Bool {
+  rows.size == given.size + 1
+    and given.size == kept.size
+    and rows[0] == ["constant", "term", "given", "digits", "trimmed", "digits"]
+    and every power, constant in given {
+      row = rows[power + 1]
+      row.size == 6
+        and row[0] == constant.name
+        and row[1] == (if power == 0 { "1" } else if power == 1 { "x" } else { "x^{power}" })
+        and row[2] == constant.number.text
+        and row[4] == kept[power].text
+    }
+}
+
 pub fn text(given: [Constant], trimmed: Trimmed, counts: Counts, budget: Number) -> Text {
   require given.size == trimmed.constants.size
 
-  var rows: List<List<Text>> = [["constant", "term", "given", "digits", "trimmed", "digits"]]
-  for power, Constant { name, number } in given {
-    kept = trimmed.constants[power]
-    rows.push([name, term(power), number.text, "{number.digits()}", kept.text, "{kept.digits()}"])
+  // Nothing can be reported unless it keeps the rules, for this very range and budget.
+  proved require trim.keeps_rules(trimmed, given.map(constant => constant.number), counts, budget)
+
+  // The text is the table of those constants, then that budget and range, and the worst error.
+  claim any unicode.format_table(rows, _) returned table {
+    are_rows_of(rows, given, trimmed.constants) and any error_text(error, _) returned shown {
+      identical(exact.nearest_float(trimmed.worst.error), some(error))
+        and result.bytes
+          == table.bytes
+            + "\n{digits_line(given, trimmed.constants)}\n".bytes
+            + "Budget:       {budget.text} at every raw count ".bytes
+            + "from {counts.first} to {counts.last}\n".bytes
+            + "Worst error:  {shown} at raw count {trimmed.worst.count}\n".bytes
+    }
   }
 
-  digits_given = given.sum(constant => constant.number.digits())
-  digits_kept = trimmed.constants.sum(kept => kept.digits())
+  rows = rows_of(given, trimmed.constants)
   error = exact.nearest_float(trimmed.worst.error) else panic("the error is within a finite budget")
   """
     {unicode.format_table(rows, [:left, :left, :left, :right, :left, :right])}
-    Digits:       {digits_given} given, {digits_kept} kept
+    {digits_line(given, trimmed.constants)}
     Budget:       {budget.text} at every raw count from {counts.first} to {counts.last}
     Worst error:  {error_text(error, budget.value)} at raw count {trimmed.worst.count}
 
     """
+}
+
+fn rows_of(given: [Constant], kept: [Number]) -> List<List<Text>> {
+  require given.size == kept.size
+  claim are_rows_of(result, given, kept)
+
+  var rows: List<List<Text>> = [["constant", "term", "given", "digits", "trimmed", "digits"]]
+  for power, Constant { name, number } in given {
+    invariant are_rows_of(rows, given[..power], kept[..power])
+
+    short = kept[power]
+    rows.push([name, term(power), number.text, "{number.digits()}", short.text, "{short.digits()}"])
+  }
+
+  rows
+}
+
+fn digits_line(given: [Constant], kept: [Number]) -> Text {
+  digits_given = given.sum(constant => constant.number.digits())
+  "Digits:       {digits_given} given, {kept.sum(number => number.digits())} kept"
 }
 
 table term(power: Size) -> Text {

@@ -15,21 +15,29 @@ pub type Budget = Number where it.value >= 0.0
 
 pub data Trimmed { constants: List<Number>, worst: Worst }
 
+// Rules 1 to 3 of NOTES.md.
+pub spec fn keeps_rules(trimmed: Trimmed, given: [Number], counts: Counts, budget: Number) -> Bool {
+  limit = exact.meaning(budget.value)
+  trimmed.constants.size == given.size
+    and is_within_budget(given, trimmed.constants, counts, limit)
+    and curve.is_worst(trimmed.worst, given, trimmed.constants, counts)
+    and keeps_terms(given, trimmed.constants, counts, limit)
+}
+
+// With all the trimmed constants in use, no reading moves by more than the budget.
+spec fn is_within_budget(given: [Number], kept: [Number], counts: Counts, budget: Int) -> Bool {
+  every count in counts.first..=counts.last { curve.error_at(given, kept, count) <= budget }
+}
+
+// A constant whose own term is above the budget at either end of the range never becomes 0.
+spec fn keeps_terms(given: [Number], kept: [Number], counts: Counts, budget: Int) -> Bool {
+  kept.size == given.size and every power, constant in given {
+    if matters(constant, power, counts, budget) { kept[power].value != 0.0 }
+  }
+}
+
 pub fn trim(given: [Number], counts: Counts, budget: Budget) -> Trimmed {
-  claim result.constants.size == given.size
-  claim curve.is_worst(result.worst, given, result.constants, counts)
-
-  // With all the trimmed constants in use, no reading moves by more than the budget.
-  claim every count in counts.first..=counts.last {
-    curve.error_at(given, result.constants, count) <= exact.meaning(budget.value)
-  }
-
-  // A constant whose own term is above the budget at either end of the range never becomes 0.
-  claim every power, constant in given {
-    if matters(constant, power, counts, exact.meaning(budget.value)) {
-      result.constants[power].value != 0.0
-    }
-  }
+  claim keeps_rules(result, given, counts, budget)
 
   limit = exact.units(budget.value)
   alternatives = allowed_spellings(given, counts, limit)
