@@ -58,16 +58,24 @@ pub fn Scaled.text(self) -> Text {
 
 // Writes the number in at most `size` characters, as 12e10 if there's no room for 1.2e11.
 fn Scaled.text_within(self, size: Size) -> Text? {
+  claim if result is some(text) { text.size <= size }
+
   [@text(), "{@digits}e{@exponent}"].first_where(text => text.size <= size)
 }
 
 // Lists the ways that a constant may be printed: 0, its two neighbors at each shorter length, and
 // lastly one that has its very value. None is longer than the given text, so 99 never becomes 100.
 pub fn alternatives(given: Number) -> List<Number> {
+  claim every each in result { each.text.size <= given.text.size }
+
   full = Scaled.of(given.value)
   var texts: List<Text> = ["0"]
   for length in 1..full.length() {
+    invariant every text in texts { text.size <= given.text.size }
+
     for neighbor in full.neighbors(length) {
+      invariant every text in texts { text.size <= given.text.size }
+
       if neighbor.text_within(given.text.size) is some(text) { texts.push_unique(text) }
     }
   }
@@ -78,6 +86,8 @@ pub fn alternatives(given: Number) -> List<Number> {
 
 // Rounding up can take a constant past the largest double.
 fn read_finite(text: Str) -> Number? {
+  claim if result is some(found) { found.text == text }
+
   number.read(text) catch flaw {
     if flaw is :not_finite { return none }
     panic("a spelling that was made here {flaw.description()}")

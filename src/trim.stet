@@ -39,6 +39,9 @@ spec fn keeps_terms(given: [Number], kept: [Number], counts: Counts, budget: Int
 pub fn trim(given: [Number], counts: Counts, budget: Budget) -> Trimmed {
   claim keeps_rules(result, given, counts, budget)
 
+  // No constant gets longer to key in.
+  claim every power, constant in given { result.constants[power].text.size <= constant.text.size }
+
   limit = exact.units(budget.value)
   alternatives = allowed_spellings(given, counts, limit)
   var probes = first_probes(counts)
@@ -66,6 +69,10 @@ spec fn term_size(constant: Number, power: Int, count: Int) -> Int {
 // rounding could hide its loss.
 fn allowed_spellings(given: [Number], counts: Counts, limit: Integer) -> List<List<Number>> {
   claim result.size == given.size
+  claim every power, constant in given {
+    every each in result[power] { each.text.size <= constant.text.size }
+  }
+
   claim every power, constant in given {
     if matters(constant, power, counts, limit.value()) {
       every each in result[power] { each.value != 0.0 }
