@@ -42,11 +42,26 @@ pub fn trim(given: [Number], counts: Counts, budget: Budget) -> Trimmed {
   // No constant gets longer to key in.
   claim every power, constant in given { result.constants[power].text.size <= constant.text.size }
 
+  // Of each constant's spellings, any that has fewer digits would break rule 1 or 3.
+  claim every power, constant in given {
+    any spelling.alternatives(asked) returned spellings {
+      identical(asked, constant) and every each in spellings {
+        if each.digits() < result.constants[power].digits() {
+          shorter = result.constants.with_item_at(power, each)
+          not is_within_budget(given, shorter, counts, exact.meaning(budget.value))
+            or not keeps_terms(given, shorter, counts, exact.meaning(budget.value))
+        }
+      }
+    }
+  }
+
   limit = exact.units(budget.value)
   alternatives = allowed_spellings(given, counts, limit)
   var probes = first_probes(counts)
   loop {
-    constants = search.propose(alternatives, probes, limit)
+    invariant every count in probes { counts.first <= count <= counts.last }
+
+    constants = search.propose(given, alternatives, probes, limit)
     worst = curve.compare(given, constants, counts)
     if worst.error.compare(limit) <= 0 { return Trimmed { constants, worst } }
 
@@ -79,6 +94,16 @@ fn allowed_spellings(given: [Number], counts: Counts, limit: Integer) -> List<Li
     }
   }
 
+  // Nothing else is left out.
+  claim every power, constant in given {
+    any spelling.alternatives(asked) returned spellings {
+      identical(asked, constant) and every each in spellings {
+        (each.value == 0.0 and matters(constant, power, counts, limit.value()))
+          or any allowed in result[power] { identical(allowed, each) }
+      }
+    }
+  }
+
   List.filled_by(given.size, power => {
     constant = given[power]
     may_drop = is_within(constant, power, counts.first, limit)
@@ -95,6 +120,8 @@ fn is_within(constant: Number, power: Size, count: Int, limit: Integer) -> Bool 
 
 // The ends come first, since that's where most spellings that are too short show it.
 fn first_probes(counts: Counts) -> List<Int> {
+  claim every count in result { counts.first <= count <= counts.last }
+
   width = i128(counts.last) - counts.first
   var probes: List<Int> = [counts.last]
   for span in 0..probe_spans {
