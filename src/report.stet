@@ -62,8 +62,6 @@ fn rows_of(given: [Constant], kept: [Number]) -> List<List<Text>> {
 
   var rows: List<List<Text>> = [["constant", "term", "given", "digits", "trimmed", "digits"]]
   for power, Constant { name, number } in given {
-    invariant are_rows_of(rows, given[..power], kept[..power])
-
     short = kept[power]
     rows.push([name, term(power), number.text, "{number.digits()}", short.text, "{short.digits()}"])
   }

@@ -59,17 +59,10 @@ pub fn propose(
     given.size,
     power => options_for(given[power], alternatives[power], power, probes),
   )
-  spec all_options = options
   var search = Search.new(options, probes.size, budget)
 
   // Each move saves digits, or saves none and lowers the error, so this ends.
-  while (search.gentlest_cut() else search.best_trade()) is some(move) {
-    invariant search.options == all_options
-      and search.budget == budget
-      and search.shifts.size == probes.size
-
-    search.apply(move)
-  }
+  while (search.gentlest_cut() else search.best_trade()) is some(move) { search.apply(move) }
 
   chosen = List.filled_by(alternatives.size, power => alternatives[power][search.picked[power]])
   prove every power in 0..given.size {
@@ -113,10 +106,6 @@ fn Search.new(take options: List<List<Option>>, probe_count: Size, take budget: 
     and result.shifts.size == probe_count
 
   picked: List<Size> = options.map(choices => choices.size - 1)
-  prove every probe in 0..probe_count { total_shift(options, picked, probe, picked.size) == 0 } by {
-    total_of_zeros(options, picked, probe, picked.size)
-  }
-
   Search { options, picked, shifts: List.filled(probe_count, Integer.from_int(0)), budget }
 }
 
@@ -131,15 +120,8 @@ fn Search.apply(edit self, move: Move) {
 fn Search.use(edit self, power: Size, option: Size) {
   claim @options == old @options and @budget == old @budget and @shifts.size == (old @shifts).size
 
-  spec before = @picked
   @shifts = plus(minus(@shifts, @in_use(power).shifts), @options[power][option].shifts)
   @picked[power] = option
-  prove @picked == before.with_item_at(power, option)
-  prove every probe, shift in @shifts {
-    shift.value() == total_shift(@options, @picked, probe, @picked.size)
-  } by {
-    total_after_pick(@options, before, power, option, probe, before.size)
-  }
 }
 
 // Of all the ways to shorten one constant within the budget, returns the one that leaves the least
@@ -153,12 +135,6 @@ fn Search.gentlest_cut(self) -> Move? {
 
   var best: Move? = none
   for power, options in @options {
-    invariant if best is none {
-      every lower in 0..power {
-        every option in 0..@options[lower].size { @rules_out_cut(lower, option) }
-      }
-    }
-
     others = minus(@shifts, @in_use(power).shifts)
     for option, candidate in options {
       invariant if best is none {

@@ -74,8 +74,6 @@ pub fn alternatives(given: Number) -> List<Number> {
     invariant every text in texts { text.size <= given.text.size }
 
     for neighbor in full.neighbors(length) {
-      invariant every text in texts { text.size <= given.text.size }
-
       if neighbor.text_within(given.text.size) is some(text) { texts.push_unique(text) }
     }
   }

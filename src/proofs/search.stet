@@ -20,35 +20,6 @@ spec fn total_shift(options: [List<Option>], picked: [Size], probe: Int, powers:
     + shift_of(options, powers - 1, picked[powers - 1], probe)
 }
 
-proof fn total_after_pick(
-  options: [List<Option>],
-  picked: [Size],
-  power: Int,
-  option: Size,
-  probe: Int,
-  powers: Int,
-) {
-  require 0 <= power < picked.size and 0 <= powers <= picked.size
-  claim total_shift(options, picked.with_item_at(power, option), probe, powers)
-    == total_shift(options, picked, probe, powers)
-      + if power < powers {
-        shift_of(options, power, option, probe) - shift_of(options, power, picked[power], probe)
-      } else {
-        0
-      }
-
-  if powers > 0 {
-    total_after_pick(options, picked, power, option, probe, powers - 1)
-  }
-}
-
-proof fn total_of_zeros(options: [List<Option>], picked: [Size], probe: Int, powers: Int) {
-  require every power, option in picked { shift_of(options, power, option, probe) == 0 }
-  claim total_shift(options, picked, probe, powers) == 0
-
-  if powers > 0 { total_of_zeros(options, picked, probe, powers - 1) }
-}
-
 // Using this option, and changing nothing else, would break the budget at a probe.
 spec fn Search.is_too_far(self, power: Int, option: Int) -> Bool {
   0 <= power < @picked.size and any probe in 0..@shifts.size {
@@ -81,15 +52,7 @@ proof fn reading_with(constants: [Number], power: Int, other: Number, count: Int
   claim curve.reading(constants.with_item_at(power, other), count)
     == curve.reading(constants, count) + term_change(constants[power], other, power, count)
 
-  if power > 0 {
-    prove identical(
-      constants.with_item_at(power, other)[1..],
-      constants[1..].with_item_at(power - 1, other)[..],
-    )
-    reading_with(constants[1..], power - 1, other, count)
-  } else {
-    prove identical(constants.with_item_at(power, other)[1..], constants[1..])
-  }
+  if power > 0 { reading_with(constants[1..], power - 1, other, count) }
 }
 
 // A reading is also the lower terms' reading plus the top term.
@@ -185,6 +148,5 @@ proof fn total_is_the_difference(
   if powers > 0 {
     total_is_the_difference(search, given, alternatives, chosen, probes, probe, powers - 1)
     reading_by_last(chosen[..powers], probes[probe])
-    reading_by_last(given[..powers], probes[probe])
   }
 }
