@@ -1,44 +1,117 @@
 #!/usr/bin/env python3
-# Trims each sensor in sensors/ with the built program, and checks the table that it prints. The
-# check takes the printed decimals as exact fractions, so it shares no arithmetic with the program.
+# Trims each sensor in sensors/, and drawn ones on converters of 16 to 24 bits, with the built
+# program. Checks each table that it prints in exact fractions, and so shares no arithmetic with it.
 import math
 import os
+import random
 import re
 import subprocess
+from bisect import bisect_left
+from decimal import ROUND_DOWN, ROUND_UP, Context, Decimal
 from fractions import Fraction
 from pathlib import Path
 
-# A longer range than this is sampled, to keep the script quick.
-MAX_COUNTS = 1 << 17
+# A range up to this long is also scanned, as a check on `turning_points`.
+MAX_SCANNED_COUNTS = 1 << 16
 
 
-def check(sensor):
-    text = sensor.read_text()
-    options = re.search(r"^# Try (.*)", text, re.M)[1].split()
-    first, last, budget = int(options[1]), int(options[3]), Fraction(options[5])
-    given = re.findall(r"^(\w+) *= (.*)", text, re.M)
+def as_double(text):
+    return Fraction(float(text))
 
-    output = subprocess.check_output([os.environ["PROGRAM"], sensor, *options], text=True)
-    rows = [line.split() for line in output.split("\n\n")[0].splitlines()[1:]]
-    assert [(row[0], row[2]) for row in rows] == given, output
-    assert all(len(row[4]) < len(row[2]) for row in rows), output
-    worst, worst_count = re.search(r"Worst error: +(\S+) at raw count (\S+)", output).groups()
 
-    changes = [Fraction(row[4]) - Fraction(row[2]) for row in rows]
+def turning_points(curve, degree, first, last):
+    """Returns counts between which the polynomial only rises or only falls."""
+    points = {first, last}
+    if degree > 1 and first < last:
+
+        def step(count):
+            return curve(count + 1) - curve(count)
+
+        ends = turning_points(step, degree - 1, first, last - 1)
+        points.update(ends)
+        for low, high in zip(ends, ends[1:]):
+            start = step(low)
+            turn = bisect_left(range(low, high), True, key=lambda count: step(count) * start <= 0)
+            points.add(low + turn)
+
+    return sorted(points)
+
+
+def worst_error(given, keyed_in, first, last, meaning, scan=False):
+    """Returns the worst error over the whole range, and the lowest count that has it."""
+    changes = [meaning(new) - meaning(old) for old, new in zip(given, keyed_in)]
     scale = math.lcm(*(change.denominator for change in changes))
     whole_changes = [int(change * scale) for change in changes]
 
-    def error(count):
-        return abs(sum(change * count**power for power, change in enumerate(whole_changes)))
+    def shift(count):
+        return sum(change * count**power for power, change in enumerate(whole_changes))
 
-    step = (last - first) // MAX_COUNTS + 1
-    largest = max(error(count) for count in [*range(first, last, step), last, int(worst_count)])
-    assert Fraction(largest, scale) <= budget, output
-    assert math.isclose(largest, error(int(worst_count)), rel_tol=1e-9), output
-    assert math.isclose(largest / scale, float(worst), rel_tol=1e-5), output
+    def peak(counts):
+        return max(counts, key=lambda count: abs(shift(count)))
+
+    count = peak(turning_points(shift, len(changes) - 1, first, last))
+    if scan and last - first < MAX_SCANNED_COUNTS:
+        assert count == peak(range(first, last + 1))
+    return Fraction(abs(shift(count)), scale), count
 
 
+def shorter_roundings(given, kept):
+    """Lists the roundings of `given` that have fewer digits than `kept`."""
+    digits = len(Decimal(kept).normalize().as_tuple().digits) if Decimal(kept) else 0
+    return ["0"][:digits] + [
+        str(Context(prec=length, rounding=way).create_decimal(given))
+        for length in range(1, digits)
+        for way in [ROUND_DOWN, ROUND_UP]
+    ]
+
+
+def check(text, meaning):
+    options = re.search(r"^# Try (.*)", text, re.M)[1].split()
+    first, last, budget = int(options[1]), int(options[3]), meaning(options[5])
+    constants = re.findall(r"^(\w+) *= (.*)", text, re.M)
+    given = [value for _, value in constants]
+
+    output = subprocess.check_output([os.environ["PROGRAM"], "-", *options], input=text, text=True)
+    rows = [line.split() for line in output.split("\n\n")[0].splitlines()[1:]]
+    assert [(row[0], row[2]) for row in rows] == constants, output
+    assert f" {options[5]} at every raw count from {first} to {last}\n" in output, output
+    kept = [row[4] for row in rows]
+
+    shown, shown_count = re.search(r"Worst error: +(\S+) at raw count (\S+)", output).groups()
+    error, count = worst_error(given, kept, first, last, meaning, scan=True)
+    assert error <= budget, output
+    assert int(shown_count) == count, output
+    assert math.isclose(error, float(shown), rel_tol=5.0001e-6), output
+
+    for power, constant in enumerate(given):
+        matters = abs(meaning(constant)) * max(abs(first), abs(last)) ** power > budget
+        assert float(kept[power]) != 0 or not matters, output
+        assert len(kept[power]) <= len(constant), output
+        for shorter in shorter_roundings(constant, kept[power]):
+            if float(shorter) != 0 or not matters:
+                changed = [*kept[:power], shorter, *kept[power + 1 :]]
+                assert worst_error(given, changed, first, last, meaning)[0] > budget, output
+
+    return rows
+
+
+def drawn_sensor(rng, bits):
+    first = rng.choice([0, -(1 << bits - 1)])
+    budget = f"{rng.randint(1, 99)}e-{rng.randint(2, 8)}"
+    text = f"# Try --from {first} --to {first + (1 << bits) - 1} --budget {budget}\n"
+    for power in range(rng.randint(2, 7)):
+        term = rng.uniform(-1, 1) * 10.0 ** rng.choice([3, 3, 1, -2, -5, -8])
+        text += f"c{power} = {term / 2 ** (bits * power):.{rng.randint(8, 16)}e}\n"
+    return text
+
+
+# The samples keep the rules even if each text is taken as the decimal that it spells.
 sensors = sorted((Path(__file__).resolve().parent.parent / "sensors").glob("*.txt"))
 assert sensors
 for sensor in sensors:
-    check(sensor)
+    rows = check(sensor.read_text(), Fraction)
+    assert all(len(row[4]) < len(row[2]) for row in rows), rows
+
+rng = random.Random(1)
+for bits in [16] * 20 + [18] * 20 + [20] * 10 + [24] * 2:
+    check(drawn_sensor(rng, bits), as_double)
