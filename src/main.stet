@@ -74,7 +74,9 @@ fn report_error(exit_code: u8, message: Str) -> u8 {
 }
 
 fn main() -> u8 {
+  // A good command line gets one run, with its own range and budget.
   claim run.calls.size <= 1
+  claim after cli.read<Options>(_, _, _, _, _) returned _ { run called }
   claim before run(options) {
     any cli.read<Options>(_, _, _, _, _) returned given {
       options.from == given.from and options.to == given.to and options.budget == given.budget
