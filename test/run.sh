@@ -23,6 +23,16 @@ expect_exit 0 "$PROGRAM" probe --from 0 --to 1000 --budget 0.01
 expect_text out 'offset    1     1.23456        6  1.24          3'
 expect_text out 'Worst error:  0.00544 at raw count 0'
 
+# A 32-bit converter. The worst error is the one that a scan of all 2^32 counts finds.
+cat > wide <<END
+offset = -12.50318472650193
+span = 2.328306436538696e-07
+square = -1.836402957183746e-18
+cubic = 3.176373552203626e-28
+END
+expect_exit 0 timeout 10 "$PROGRAM" wide --from -2147483648 --to 2147483647 --budget 0.001
+expect_text out 'Worst error:  9.89058e-4 at raw count -1866447106'
+
 printf 'offset = 1.23456\ngain = 0.5O0001\n' > slip
 expect_exit 1 "$PROGRAM" slip --from 0 --to 1000 --budget 0.01
 expect_text err 'constant gain'
