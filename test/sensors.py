@@ -1,5 +1,5 @@
 #!/usr/bin/env python3
-# Trims each sensor in sensors/, and drawn ones on converters of 16 to 24 bits, with the built
+# Trims each sensor in sensors/, and drawn ones on converters of 16 to 62 bits, with the built
 # program. Checks each table that it prints in exact fractions, and so shares no arithmetic with it.
 import math
 import os
@@ -13,6 +13,9 @@ from pathlib import Path
 
 # A range up to this long is also scanned, as a check on `turning_points`.
 MAX_SCANNED_COUNTS = 1 << 16
+
+# No run may take longer than this, however wide its range is.
+MAX_SECONDS = 10
 
 
 def as_double(text):
@@ -71,7 +74,8 @@ def check(text, meaning):
     constants = re.findall(r"^(\w+) *= (.*)", text, re.M)
     given = [value for _, value in constants]
 
-    output = subprocess.check_output([os.environ["PROGRAM"], "-", *options], input=text, text=True)
+    command = [os.environ["PROGRAM"], "-", *options]
+    output = subprocess.check_output(command, input=text, text=True, timeout=MAX_SECONDS)
     rows = [line.split() for line in output.split("\n\n")[0].splitlines()[1:]]
     assert [(row[0], row[2]) for row in rows] == constants, output
     assert f" {options[5]} at every raw count from {first} to {last}\n" in output, output
@@ -105,6 +109,19 @@ def drawn_sensor(rng, bits):
     return text
 
 
+def cancelling_sensor(rng, bits):
+    """Draws a curve whose terms nearly cancel, so that its error has several peaks."""
+    width = 1 << bits - 1
+    first = rng.choice([0, -width // 2, width, -2 * width])
+    curve = [Fraction(1000)]
+    for _ in range(rng.randint(1, 7)):
+        root = first + rng.randrange(width)
+        curve = [(lower - root * same) / width for lower, same in zip([0, *curve], [*curve, 0])]
+
+    text = f"# Try --from {first} --to {first + width} --budget 1e-{rng.randint(1, 6)}\n"
+    return text + "".join(f"c{power} = {float(value):.14e}\n" for power, value in enumerate(curve))
+
+
 # The samples keep the rules even if each text is taken as the decimal that it spells.
 sensors = sorted((Path(__file__).resolve().parent.parent / "sensors").glob("*.txt"))
 assert sensors
@@ -115,3 +132,7 @@ for sensor in sensors:
 rng = random.Random(1)
 for bits in [16] * 20 + [18] * 20 + [20] * 10 + [24] * 2:
     check(drawn_sensor(rng, bits), as_double)
+
+for bits in [28, 32, 32, 48, 62] * 4:
+    check(drawn_sensor(rng, bits), as_double)
+    check(cancelling_sensor(rng, bits), as_double)
