@@ -9,6 +9,9 @@
   that works in 32-bit floats needs a margin of its own.
 - **Does "as few digits as it can" mean the fewest possible?** The spec leaves the order of trimming
   to the builder, so it's taken to mean that the search goes on until it can drop no more.
+- **Must each raw count be visited in turn?** The spec compares the curves "at every raw count".
+  That's taken to be about the answer, which is just what a visit to each would give. Visiting them
+  all takes minutes for a 32-bit converter.
 - **When does a tiny coefficient "matter"?** Here, when its own term is larger than the budget at
   either end of the range. It may then be shortened, but never to 0, even if rounding another
   constant would make up for it.

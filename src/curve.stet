@@ -1,12 +1,12 @@
 // Compares two calibration curves exactly. Readings and errors are in the units of exact.stet.
 
 import big { Integer }
-import parallel
 import ./exact
 import ./number { Number }
+import ./polynomial { evaluate, height }
 
-// Enough work to be worth handing to another core.
-const counts_per_part = 1 << 14
+// A part this short is quicker to scan than to halve again.
+const counts_per_part = 64
 
 // A range of raw counts, with both ends included.
 pub data Counts { first: Int, last: Int } where first <= last
@@ -47,7 +47,7 @@ pub fn compare(given: [Number], trimmed: [Number], counts: Counts) -> Worst {
     changes_give_the_difference(given, trimmed, changes, count)
   }
 
-  scan_in_parts(changes, counts, counts_per_part)
+  find_peak(changes, counts, counts_per_part)
 }
 
 pub fn change(given: Number, trimmed: Number) -> Integer {
@@ -75,11 +75,6 @@ proof fn changes_give_the_difference(
   }
 }
 
-spec fn height(coefficients: [Integer], count: Int) -> Int {
-  if coefficients.size == 0 { return 0 }
-  coefficients[0].value() + count * height(coefficients[1..], count)
-}
-
 // `is_worst`, said of the difference between the curves.
 spec fn is_peak(worst: Worst, changes: [Integer], counts: Counts) -> Bool {
   counts.first <= worst.count <= counts.last
@@ -92,26 +87,38 @@ spec fn is_peak(worst: Worst, changes: [Integer], counts: Counts) -> Bool {
     })
 }
 
-// Halves the range until its parts are short, and scans those on all cores.
-fn scan_in_parts(changes: [Integer], counts: Counts, part_size: Int) -> Worst {
+// Gives the answer of a scan of every count. It halves the range until each part is short, or is
+// known to peak at an end, so only the counts near a turn of the curve are visited.
+fn find_peak(changes: [Integer], counts: Counts, part_size: Int) -> Worst {
   require part_size >= 1
   claim is_peak(result, changes, counts)
 
   width = i128(counts.last) - counts.first
   if width < part_size { return scan(changes, counts) }
+  if polynomial.peaks_at_an_end(changes, counts.first, counts.last) {
+    return worse(only_at(changes, counts.first), only_at(changes, counts.last))
+  }
 
   middle = Int(counts.first + width / 2)
-  (low, high) = parallel.both_complete(
-    () => scan_in_parts(changes, Counts { ..counts, last: middle }, part_size),
-    () => scan_in_parts(changes, Counts { ..counts, first: middle + 1 }, part_size),
+  worse(
+    find_peak(changes, Counts { ..counts, last: middle }, part_size),
+    find_peak(changes, Counts { ..counts, first: middle + 1 }, part_size),
   )
+}
+
+// A tie goes to the lower count.
+fn worse(take low: Worst, take high: Worst) -> Worst {
   if high.error.compare(low.error) > 0 { high } else { low }
+}
+
+fn only_at(changes: [Integer], count: Int) -> Worst {
+  Worst { error: evaluate(changes, count).abs(), count }
 }
 
 fn scan(changes: [Integer], counts: Counts) -> Worst {
   claim is_peak(result, changes, counts)
 
-  var worst = Worst { error: evaluate(changes, counts.first).abs(), count: counts.first }
+  var worst = only_at(changes, counts.first)
   for done in counts.first..counts.last {
     invariant height(changes, worst.count).abs() == worst.error.value()
     invariant every count in counts.first..=done {
@@ -125,12 +132,4 @@ fn scan(changes: [Integer], counts: Counts) -> Worst {
   }
 
   worst
-}
-
-fn evaluate(coefficients: [Integer], count: Int) -> Integer {
-  claim result.value() == height(coefficients, count)
-
-  var sum = Integer.from_int(0)
-  for coefficient in reverse coefficients { sum = sum.mul_int(count).add(coefficient) }
-  sum
 }

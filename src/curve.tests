@@ -33,6 +33,14 @@ test "the range may be one count, or reach the ends of an Int" {
   expect worst_of("0 1", "0 0", Int.min_value(), Int.min_value() + 2).1 == Int.min_value()
 }
 
+test "the range may be every Int" {
+  (first, last) = (Int.min_value(), Int.max_value())
+  expect worst_of("1 0", "0 0", first, last) == (1.0, first)
+  expect worst_of("1 1", "0 0", first, last).1 == last
+  expect worst_of("1e40 74 -1", "0 0 0", first, last).1 == 37
+  expect worst_of("1e80 0 0 0 -1", "0 0 0 0 0", first, last).1 == 0
+}
+
 test "matches whole-number arithmetic" (given: [i8; 3], trimmed: [i8; 3], first: i8, width: u8) {
   last = Int(first) + width
   var expected = (-1, 0)
@@ -47,8 +55,21 @@ test "matches whole-number arithmetic" (given: [i8; 3], trimmed: [i8; 3], first:
   expect worst_of(given_text, trimmed_text, first, last) == (F64(expected.0), expected.1)
 }
 
-test "a scan in parts finds what one scan does" (small: [i8; 3], first: i8, width: u8) {
+test "halving the range finds what one scan does" (small: [i8; 3], first: i8, width: u8) {
   changes = small.map(n => Integer.from_int(n))
   counts = Counts { first, last: Int(first) + width }
-  expect scan_in_parts(changes, counts, each(1, 7)) == scan(changes, counts)
+  expect find_peak(changes, counts, each(1, 7)) == scan(changes, counts)
+}
+
+test "halving the range finds the peak of a curve with many turns" (roots: [i8; 6], first: i8) {
+  var changes: List<Integer> = [Integer.from_int(1)]
+  for root in roots {
+    changes.insert(0, Integer.from_int(0))
+    for power in 1..changes.size {
+      changes[power - 1] = changes[power - 1].sub(changes[power].mul_int(root))
+    }
+  }
+
+  counts = Counts { first: min(first, roots[0]), last: max(first, roots[0]) }
+  expect find_peak(changes, counts, each(1, 7)) == scan(changes, counts)
 }

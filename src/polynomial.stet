@@ -1,0 +1,124 @@
+// Polynomials in the raw count, with whole coefficients. The constant term comes first.
+
+import big { Integer }
+
+pub spec fn height(coefficients: [Integer], count: Int) -> Int {
+  if coefficients.size == 0 { return 0 }
+  coefficients[0].value() + count * height(coefficients[1..], count)
+}
+
+pub fn evaluate(coefficients: [Integer], count: Int) -> Integer {
+  claim result.value() == height(coefficients, count)
+
+  var sum = Integer.from_int(0)
+  for coefficient in reverse coefficients { sum = sum.mul_int(count).add(coefficient) }
+  sum
+}
+
+// Returns true only if the polynomial is furthest from 0 at an end of the range. It shows that by
+// finding that the curve bends too little to leave the heights that its two ends have.
+pub fn peaks_at_an_end(coefficients: [Integer], first: Int, last: Int) -> Bool {
+  require first <= last
+  claim if result {
+    every count in first..last {
+      height(coefficients, count).abs() <= height(coefficients, first).abs()
+        or height(coefficients, count).abs() < height(coefficients, last).abs()
+    }
+  }
+
+  slope = slope_from(coefficients, first)
+  bend = slope_from(slope, last)
+  width = Integer.from_int(last).sub_int(first)
+  most_bend = bound(bend, first, last)
+  is_straight_enough = most_bend.mul(width).compare(evaluate(slope, last).abs()) <= 0
+  prove every count in first + 1..last {
+    if is_straight_enough {
+      height(coefficients, count).abs() <= height(coefficients, first).abs()
+        or height(coefficients, count).abs() < height(coefficients, last).abs()
+    }
+  } by {
+    prove height(coefficients, last)
+      == height(coefficients, first) + (last - first) * height(slope, last)
+    prove height(coefficients, count)
+      == height(coefficients, first) + (count - first) * height(slope, count)
+    prove height(slope, count) == height(slope, last) + (count - last) * height(bend, count)
+    stays_between(
+      count - first,
+      last - count,
+      height(slope, last),
+      height(bend, count),
+      most_bend.value(),
+    )
+  }
+
+  is_straight_enough
+}
+
+// At a count that's `done` above the first and `left` below the last, a curve that bends this
+// little has made some of its whole rise, but not all of it. Or else it's flat.
+proof fn stays_between(done: Int, left: Int, slope: Int, bend: Int, most_bend: Int) {
+  require done > 0 and left > 0 and bend.abs() <= most_bend
+
+  spec rise = done * (slope - left * bend)
+  spec whole_rise = (done + left) * slope
+  claim if most_bend * (done + left) <= slope.abs() {
+    0 < rise < whole_rise or whole_rise < rise < 0 or rise == whole_rise == 0
+  }
+
+  prove (left * bend).abs() <= left * most_bend
+  prove (done * bend).abs() <= done * most_bend
+  prove whole_rise - rise == left * (slope + done * bend)
+}
+
+// Returns a size that the polynomial doesn't exceed anywhere in the range.
+fn bound(coefficients: [Integer], first: Int, last: Int) -> Integer {
+  claim every count in first..=last { height(coefficients, count).abs() <= result.value() }
+
+  if coefficients.is_empty() { return Integer.from_int(0) }
+  slope = slope_from(coefficients, first)
+  steepest = bound(slope, first, last)
+  width = Integer.from_int(last).sub_int(first)
+  prove every count in first..=last {
+    (height(coefficients, count) - height(coefficients, first)).abs()
+      <= steepest.value() * width.value()
+  } by {
+    prove height(coefficients, count)
+      == height(coefficients, first) + (count - first) * height(slope, count)
+    product_is_within(count - first, height(slope, count), width.value(), steepest.value())
+  }
+
+  evaluate(coefficients, first).abs().add(steepest.mul(width))
+}
+
+proof fn product_is_within(distance: Int, slope: Int, width: Int, steepest: Int) {
+  require 0 <= distance <= width and slope.abs() <= steepest
+  claim (distance * slope).abs() <= steepest * width
+}
+
+// Returns the polynomial that gives the average slope between `start` and any other count.
+fn slope_from(coefficients: [Integer], start: Int) -> List<Integer> {
+  claim result.size == max(coefficients.size - 1, 0)
+  claim if result.size > 0 { result[0].value() == height(coefficients[1..], start) }
+  claim every count: Int {
+    height(coefficients, count)
+      == height(coefficients, start) + (count - start) * height(result, count)
+  }
+
+  if coefficients.size <= 1 { return [] }
+  higher = slope_from(coefficients[1..], start)
+  lowest = coefficients[1].add((higher.first() else Integer.from_int(0)).mul_int(start))
+  spec rest = higher
+  slope = [lowest] + higher
+  prove slope[0].value() == height(coefficients[1..], start)
+  prove every count: Int {
+    height(coefficients, count)
+      == height(coefficients, start) + (count - start) * height(slope, count)
+  } by {
+    prove slope[1..] == rest
+    prove height(slope, count) == slope[0].value() + count * height(rest, count)
+    prove height(coefficients[1..], count)
+      == slope[0].value() + (count - start) * height(rest, count)
+  }
+
+  slope
+}
