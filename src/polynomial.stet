@@ -37,8 +37,6 @@ pub fn peaks_at_an_end(coefficients: [Integer], first: Int, last: Int) -> Bool {
         or height(coefficients, count).abs() < height(coefficients, last).abs()
     }
   } by {
-    prove height(coefficients, last)
-      == height(coefficients, first) + (last - first) * height(slope, last)
     prove height(coefficients, count)
       == height(coefficients, first) + (count - first) * height(slope, count)
     prove height(slope, count) == height(slope, last) + (count - last) * height(bend, count)
@@ -64,10 +62,6 @@ proof fn stays_between(done: Int, left: Int, slope: Int, bend: Int, most_bend: I
   claim if most_bend * (done + left) <= slope.abs() {
     0 < rise < whole_rise or whole_rise < rise < 0 or rise == whole_rise == 0
   }
-
-  prove (left * bend).abs() <= left * most_bend
-  prove (done * bend).abs() <= done * most_bend
-  prove whole_rise - rise == left * (slope + done * bend)
 }
 
 // Returns a size that the polynomial doesn't exceed anywhere in the range.
@@ -82,8 +76,6 @@ fn bound(coefficients: [Integer], first: Int, last: Int) -> Integer {
     (height(coefficients, count) - height(coefficients, first)).abs()
       <= steepest.value() * width.value()
   } by {
-    prove height(coefficients, count)
-      == height(coefficients, first) + (count - first) * height(slope, count)
     product_is_within(count - first, height(slope, count), width.value(), steepest.value())
   }
 
@@ -107,18 +99,5 @@ fn slope_from(coefficients: [Integer], start: Int) -> List<Integer> {
   if coefficients.size <= 1 { return [] }
   higher = slope_from(coefficients[1..], start)
   lowest = coefficients[1].add((higher.first() else Integer.from_int(0)).mul_int(start))
-  spec rest = higher
-  slope = [lowest] + higher
-  prove slope[0].value() == height(coefficients[1..], start)
-  prove every count: Int {
-    height(coefficients, count)
-      == height(coefficients, start) + (count - start) * height(slope, count)
-  } by {
-    prove slope[1..] == rest
-    prove height(slope, count) == slope[0].value() + count * height(rest, count)
-    prove height(coefficients[1..], count)
-      == slope[0].value() + (count - start) * height(rest, count)
-  }
-
-  slope
+  [lowest] + higher
 }
