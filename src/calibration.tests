@@ -48,6 +48,11 @@ test "a lone carriage return can't hide a constant in a comment or a name" {
   expect listed("# Converted twice\r\r\na = 1\r\r\n") == "a:1"
 }
 
+// One comes with text that's pasted from a web page, and the other with joining two files.
+test "a comment is still a comment after a no-break space or a byte-order mark" {
+  expect listed("a = 1\n{each("\u{a0}", "\u{feff}")}# b = 2.5\nb = 2\nc = 3") == "a:1 b:2 c:3"
+}
+
 test "damaged input is read or refused" (position: u16, new_byte: u8?) {
   var file = copy "# A probe\na = -1.5e3\r\nb = 2\n".bytes
   at = Int(position) % file.size
