@@ -1,3 +1,5 @@
+import unicode
+
 fn listed(file: [u8]) -> Text {
   parse(file).map(constant => "{constant.name}:{constant.number.text}").join(" ")
 }
@@ -126,4 +128,26 @@ test "a stray character anywhere in any constant is refused by that name" (
   }
 
   panic("the file was accepted")
+}
+
+fn characters_with(property: Str) -> List<Char> {
+  ranges = unicode.property_ranges(property) else panic("Unicode has that property")
+  var characters = List<Char>()
+  for range in ranges.chunks(2) {
+    for code in range[0]..=range[1] {
+      characters.push(Char.of(u32(code)) else panic("a property holds characters"))
+    }
+  }
+
+  characters
+}
+
+fn values_in(file: Str) -> Text { parse(file).map(constant => constant.number.text).join(" ") }
+
+test "a character that can't be seen never changes which lines give constants" {
+  for unseen in characters_with(each("White_Space", "Default_Ignorable_Code_Point")) {
+    for indent in ["{unseen}", " {unseen}\t{unseen}"] {
+      expect values_in("a = 1\n{indent}# b = 9\n{indent}\n{indent}b #2 = 2\nc = 3") == "1 2 3"
+    }
+  }
 }
