@@ -34,6 +34,8 @@
 - Hexadecimal is refused, though strtod reads it, since "0x12" is more likely a slip for "0.12".
 - A constant that isn't 0, but is so small that strtod reads it as 0, is refused.
 - A `#` after a value is a stray character, and doesn't start a comment.
+- Characters that can't be seen, such as a no-break space or a byte-order mark, don't stop a line
+  from being blank or a comment.
 - A line ends with LF or CR LF. A lone CR inside a comment or a name is refused, since it could hide
   a constant.
 - A name that's given twice is refused, and so is a file with no constants. Only the first fault in

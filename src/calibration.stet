@@ -1,6 +1,7 @@
 // Reads a file of constants, which has a line such as `gain = 0.0125` for each power of the raw
 // count, starting with the constant term.
 
+import unicode
 import ./number { Flaw, Number }
 
 pub data Constant { name: Text, number: Number }
@@ -23,8 +24,12 @@ pub fn Refusal.message(self) -> Text {
   }
 }
 
-// Every line that isn't blank or a comment has to give a constant.
-pub spec fn is_entry(line: Str) -> Bool { not line.is_blank() and not line.trim().starts_with("#") }
+// Every line that isn't blank or a comment has to give a constant. What counts is the first
+// character that can be seen.
+pub spec fn is_entry(line: Str) -> Bool {
+  seen = line.chars.filter(each => not each.is_space() and not unicode.is_default_ignorable(each))
+  seen.size > 0 and seen[0] != '#'
+}
 
 pub spec fn name_in(line: Str) -> Str { line.cut('=').0.trim() }
 
@@ -87,10 +92,7 @@ pub fn parse(file: [u8]) -> List<Constant> fails Refusal {
   contents = file.utf8_lossy()
   var constants = List<Constant>()
   for index, line in contents.trim_prefix("\u{feff}").lines() {
-    if line.is_blank() { continue }
-
-    // A comment has to be a whole line, or the slip "1.2#5" would be read as 1.2.
-    if line.trim().starts_with("#") {
+    if is_blank_or_comment(line) {
       refuse_hidden_line(line.trim(), index + 1)
       continue
     }
@@ -105,6 +107,18 @@ pub fn parse(file: [u8]) -> List<Constant> fails Refusal {
 
   if constants.is_empty() { fail Refusal.no_constants }
   constants
+}
+
+// A comment has to be a whole line, or the slip "1.2#5" would be read as 1.2.
+fn is_blank_or_comment(line: Str) -> Bool {
+  claim result == not is_entry(line)
+
+  for character in line.chars {
+    if character.is_space() or unicode.is_default_ignorable(character) { continue }
+    return character == '#'
+  }
+
+  true
 }
 
 fn parse_line(line: Str, line_number: Int) -> Constant {
