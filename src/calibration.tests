@@ -50,6 +50,11 @@ test "a lone carriage return can't hide a constant in a comment or a name" {
   expect listed("# Converted twice\r\r\na = 1\r\r\n") == "a:1"
 }
 
+// Word processors write these for a line break inside a paragraph.
+test "a soft line break can't hide a constant in a comment" {
+  expect refusal("a = 1\n# Gain{each("\u{2028}", "\u{b}")}b = 2\nc = 3").starts_with("line 2: ")
+}
+
 // One comes with text that's pasted from a web page, and the other with joining two files.
 test "a comment is still a comment after a no-break space or a byte-order mark" {
   expect listed("a = 1\n{each("\u{a0}", "\u{feff}")}# b = 2.5\nb = 2\nc = 3") == "a:1 b:2 c:3"
