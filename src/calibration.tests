@@ -156,3 +156,22 @@ test "a character that can't be seen never changes which lines give constants" {
     }
   }
 }
+
+// Any white space but a tab or a kind of space starts a new line. In the last two files, a line
+// without its = could pass as the start of the next name.
+test "whatever ends a line, no constant goes missing without a refusal" {
+  lines = each("# A probe|a = 1|# Gain|b = 2||c = 3|# End", "a = 1|2|c = 3", "a = 1|b 2|c = 3")
+  for ending in characters_with("White_Space") {
+    if ending == '\t' or unicode.category(ending) == :space_separator { continue }
+
+    for changed in 0..lines.count("|") {
+      var file = ""
+      for index, line in lines.split('|').list() {
+        file.add("{line}{if index == changed { ending } else { '\n' }}")
+      }
+
+      values = values_in(file) catch _ { continue }
+      expect values == "1 2 3"
+    }
+  }
+}
