@@ -36,8 +36,8 @@
 - A `#` after a value is a stray character, and doesn't start a comment.
 - Characters that can't be seen, such as a no-break space or a byte-order mark, don't stop a line
   from being blank or a comment.
-- A line ends with LF or CR LF. A lone CR inside a comment or a name is refused, since it could hide
-  a constant.
+- A line ends with LF or CR LF. Any other line break in the middle of a line is refused, since it
+  could hide a constant. Those are a lone CR, VT, FF, U+0085, U+2028 and U+2029.
 - A name that's given twice is refused, and so is a file with no constants. Only the first fault in
   a file is reported.
 - Raw counts are whole numbers, which may be negative, and the range includes both ends.

@@ -9,7 +9,7 @@ pub data Constant { name: Text, number: Number }
 pub type Refusal =
   | no_constants
   | no_name(line: Int)
-  | hidden_line(line: Int)
+  | hidden_line(line: Int, ending: Char)
   | repeated_name(line: Int, name: Text)
   | bad_constant(line: Int, name: Text, text: Text, flaw: Flaw)
 
@@ -17,7 +17,9 @@ pub fn Refusal.message(self) -> Text {
   match self {
     :no_constants => "there are no constants"
     :no_name(line) => "line {line}: expected NAME = VALUE"
-    :hidden_line(line) => "line {line}: a carriage return needs a line feed after it"
+    :hidden_line(line, '\r') => "line {line}: a carriage return needs a line feed after it"
+    :hidden_line(line, ending) =>
+      "line {line}: {number.identify(ending)} may look like a new line, but isn't a line feed"
     :repeated_name(line, name) => "line {line}: constant {name} is given twice"
     :bad_constant(line, name, text, flaw) =>
       "line {line}: constant {name} = \"{text}\" {flaw.description()}"
@@ -81,7 +83,10 @@ pub fn parse(file: [u8]) -> List<Constant> fails Refusal {
       and (not lines[line - 1].has('=') or name_in(lines[line - 1]).size == 0)
   }
 
-  claim if fails :hidden_line(line) { 1 <= line <= lines.size and lines[line - 1].has('\r') }
+  claim if fails :hidden_line(line, ending) {
+    1 <= line <= lines.size and is_line_break(ending) and lines[line - 1].char_list().has(ending)
+  }
+
   claim if fails :repeated_name(line, name) {
     1 <= line <= lines.size
       and name == name_in(lines[line - 1])
@@ -93,11 +98,13 @@ pub fn parse(file: [u8]) -> List<Constant> fails Refusal {
   var constants = List<Constant>()
   for index, line in contents.trim_prefix("\u{feff}").lines() {
     if is_blank_or_comment(line) {
-      refuse_hidden_line(line.trim(), index + 1)
+      refuse_hidden_line(line, index + 1)
       continue
     }
 
+    // The value is read first, so that a line break inside it is refused by name.
     constant = parse_line(line, index + 1)
+    refuse_hidden_line(line, index + 1)
     if constants.any(earlier => earlier.name == constant.name) {
       fail Refusal.repeated_name(index + 1, constant.name)
     }
@@ -114,8 +121,7 @@ fn is_blank_or_comment(line: Str) -> Bool {
   claim result == not is_entry(line)
 
   for character in line.chars {
-    if character.is_space() or unicode.is_default_ignorable(character) { continue }
-    return character == '#'
+    if is_visible(character) { return character == '#' }
   }
 
   true
@@ -126,14 +132,26 @@ fn parse_line(line: Str, line_number: Int) -> Constant {
   name = before.trim()
   text = after.trim()
   if name.is_empty() { fail Refusal.no_name(line_number) }
-  refuse_hidden_line(name, line_number)
 
   value = number.read(text) catch flaw { fail Refusal.bad_constant(line_number, name, text, flaw) }
   Constant { name, number: value }
 }
 
-// An editor shows a lone carriage return as a new line. If a comment or a name swallowed one, a
-// constant could vanish with it, and all the later ones would move down a power.
-fn refuse_hidden_line(text: Str, line_number: Int) {
-  if text.has('\r') { fail Refusal.hidden_line(line_number) }
+// An editor may start a new line at any of Unicode's line breaks. If a comment or a name swallowed
+// one, a constant could vanish with it, and all the later ones would move down a power.
+fn refuse_hidden_line(line: Str, line_number: Int) {
+  characters = line.char_list()
+  first = characters.find_where(is_visible) else return
+  last = characters.find_last_where(is_visible) else panic("a character is visible")
+  for at in first..last {
+    if is_line_break(characters[at]) { fail Refusal.hidden_line(line_number, characters[at]) }
+  }
+}
+
+fn is_visible(character: Char) -> Bool {
+  not character.is_space() and not unicode.is_default_ignorable(character)
+}
+
+fn is_line_break(character: Char) -> Bool {
+  character is '\u{b}' | '\u{c}' | '\r' | '\u{85}' | '\u{2028}' | '\u{2029}'
 }

@@ -53,6 +53,9 @@ test "a lone carriage return can't hide a constant in a comment or a name" {
 // Word processors write these for a line break inside a paragraph.
 test "a soft line break can't hide a constant in a comment" {
   expect refusal("a = 1\n# Gain{each("\u{2028}", "\u{b}")}b = 2\nc = 3").starts_with("line 2: ")
+  expect refusal("# Gain\u{2028}b = 2")
+    == "line 1: U+2028 may look like a new line, but isn't a line feed"
+  expect listed("# It hides nothing\u{2028}\na = 1") == "a:1"
 }
 
 // One comes with text that's pasted from a web page, and the other with joining two files.

@@ -24,7 +24,7 @@ pub fn Flaw.description(self) -> Text {
 }
 
 // A character outside ASCII may be invisible, or look just like a minus sign, so it gets its code.
-fn identify(character: Char) -> Text {
+pub fn identify(character: Char) -> Text {
   match character {
     ' ' => "space"
     '!'..='~' => "'{character}'"
