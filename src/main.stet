@@ -51,6 +51,16 @@ fn run(options: Options) {
     }
   }
 
+  // What's reported is what trimming those constants gave, for that range and budget.
+  claim before report.text(given, trimmed, counts, budget) {
+    any trim.trim(numbers, trim_counts, trim_budget) returned found {
+      identical(found, trimmed)
+        and identical(numbers, given.map(constant => constant.number))
+        and trim_counts == counts
+        and identical(trim_budget, budget)
+    }
+  }
+
   // If the constants are refused, so is the run, and there's no table.
   claim if calibration.parse failed _ { fails :refused(_) and io.printed() == [] }
 

@@ -44,6 +44,10 @@ pub fn read(text: Str) -> Number fails Flaw {
   }
 
   // A good number is never refused. Whether a 0 is too small a number is left to the tests.
+  claim if is_decimal_text(text) {
+    any Strtod.parse(asked) returned _ { asked == text }
+  }
+
   claim every Strtod.parse(_) returned parsed {
     if is_decimal_text(text) and parsed.consumed == text.size and parsed.value.is_finite() {
       succeeds or (parsed.value == 0.0 and fails :too_small)
