@@ -3,18 +3,25 @@
 ## Open questions about the spec
 - **Is a constant its decimal text, or the double that strtod makes of it?** The spec has every
   spelling read through strtod, so here it's the double, and so is the budget. Digits that a double
-  can't hold, past about the 17th, are dropped at no cost.
+  can't hold, past about the 16th, are dropped at no cost. So 10000000.00000000093 becomes 1e7 at a
+  budget of 1e-10, with a worst error of 0. And 1.1 isn't cut to 1 at a budget of 0.1, since its
+  double is a hair above 1.1.
 - **Does the instrument's own rounding count against the budget?** The spec doesn't say how the
   instrument computes, so it doesn't. The two curves are compared in exact arithmetic. An instrument
   that works in 32-bit floats needs a margin of its own.
 - **Does "as few digits as it can" mean the fewest possible?** The spec leaves the order of trimming
-  to the builder, so it's taken to mean that the search goes on until it can drop no more.
+  to the builder, so it's taken to mean that the search goes on until it can drop no more. A larger
+  budget can therefore, now and then, keep a digit or two more than a smaller one.
 - **Must each raw count be visited in turn?** The spec compares the curves "at every raw count".
   That's taken to be about the answer, which is just what a visit to each would give. Visiting them
   all takes minutes for a 32-bit converter.
 - **When does a tiny coefficient "matter"?** Here, when its own term is larger than the budget at
   either end of the range. It may then be shortened, but never to 0, even if rounding another
   constant would make up for it.
+- **Should a name be limited to certain characters?** The spec doesn't say, so a name is whatever
+  comes before the `=`. Only `#` starts a comment, so `// serial = 4417` is a constant, and moves
+  the later ones up a power. `gain -= 2` is +2, under the name `gain -`. The table shows such a
+  name, but there's no warning.
 
 ## Rules that must always hold
 1. With all the printed constants keyed in together, no reading anywhere in my range moves by more
@@ -40,6 +47,8 @@
   could hide a constant. Those are a lone CR, VT, FF, U+0085, U+2028 and U+2029.
 - A name that's given twice is refused, and so is a file with no constants. Only the first fault in
   a file is reported.
+- A file is read as UTF-8, and any other byte becomes U+FFFD. Names that differ only in such bytes
+  count as the same name.
 - Raw counts are whole numbers, which may be negative, and the range includes both ends.
 - The budget is an absolute error, and may be 0. An error that equals it is allowed.
 - The worst error has no sign. It's rounded to six digits, or more if that would put it above the
