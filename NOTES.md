@@ -1,23 +1,6 @@
 # Notes
 
 ## Open questions about the spec
-- **Is a constant its decimal text, or the double that strtod makes of it?** The spec has every
-  spelling read through strtod, so here it's the double, and so is the budget. Digits that a double
-  can't hold, past about the 16th, are dropped at no cost. So 10000000.00000000093 becomes 1e7 at a
-  budget of 1e-10, with a worst error of 0. And 1.1 isn't cut to 1 at a budget of 0.1, since its
-  double is a hair above 1.1.
-- **Does the instrument's own rounding count against the budget?** The spec doesn't say how the
-  instrument computes, so it doesn't. The two curves are compared in exact arithmetic. An instrument
-  that works in 32-bit floats needs a margin of its own.
-- **Does "as few digits as it can" mean the fewest possible?** The spec leaves the order of trimming
-  to the builder, so it's taken to mean that the search goes on until it can drop no more. A larger
-  budget can therefore, now and then, keep a digit or two more than a smaller one.
-- **Must each raw count be visited in turn?** The spec compares the curves "at every raw count".
-  That's taken to be about the answer, which is just what a visit to each would give. Visiting them
-  all takes minutes for a 32-bit converter.
-- **When does a tiny coefficient "matter"?** Here, when its own term is larger than the budget at
-  either end of the range. It may then be shortened, but never to 0, even if rounding another
-  constant would make up for it.
 - **Should a name be limited to certain characters?** The spec doesn't say, so a name is whatever
   comes before the `=`. Only `#` starts a comment, so `// serial = 4417` is a constant, and moves
   the later ones up a power. `gain -= 2` is +2, under the name `gain -`. The table shows such a
@@ -34,6 +17,17 @@
    key in than the one I had.
 
 ## Other rules
+- A constant, and the budget, mean the double that strtod makes of the text. So 10000000.00000000093
+  becomes 1e7 with a worst error of 0, and 1.1 isn't cut to 1 at a budget of 0.1, since its double
+  is a hair above 1.1.
+- The curves are compared in exact arithmetic, and the instrument's own rounding isn't counted. One
+  that works in 32-bit floats needs a margin of its own.
+- "As few digits as it can" means that no one constant could be shorter (rule 5), and isn't a
+  promise of the fewest possible. A larger budget can, now and then, keep a digit or two more.
+- "At every raw count" is about the answer, which is just what a visit to each count would give. It
+  doesn't call for those visits.
+- A coefficient matters (rule 3) when its own term is above the budget at either end of the range.
+  It may then be shortened, but never to 0, even if rounding another constant would make up for it.
 - Digits are significant digits. 0 has none, 1200 and 0.0012 have two, and 1.200 has four.
 - A rounding that would take more keys isn't used, even if it has fewer digits, so 99 never becomes
   100.
