@@ -1,7 +1,7 @@
 // These tests run the real main, and the real strtod, on a simulated machine.
 import big { Integer }
 import random
-import server/scenarios { CommandResult, run_command, start_command }
+import server/scenarios { CommandResult, run_command, start_command, write_file }
 import ./drawn
 import ./plain { Sensor }
 
@@ -47,6 +47,35 @@ test "a bad constant is refused by name, with no table" with scenarios {
       == failure(1, `line 2: constant gain = "0.01O5" has a stray 'O' at character 5`)
     expect run_command("- --from 0 --to 9 --budget 1", input: "gain = nan")
       == failure(1, `line 1: constant gain = "nan" isn't finite`)
+  })
+}
+
+const twelve_bits = "--from 0 --to 4095 --budget 0.05"
+
+test "a line that's commented out with anything but # is refused" with scenarios {
+  curve = "offset = -12.503184\nspan = 4.1723251e-2\n"
+  hint = "and only # starts a comment"
+  with_tool(() => {
+    expect run_command("- {twelve_bits}", input: "// offset = -12.7\n{curve}")
+      == failure(1, `line 1: name "// offset" can't begin with '/', ` + hint)
+
+    write_file(
+      "probe.txt",
+      "# A probe\noffset = -12.503184\n; serial = 4417\nspan = 4.1723251e-2\n",
+    )
+    expect run_command("probe.txt {twelve_bits}")
+      == failure(1, `line 3: name "; serial" can't begin with ';', ` + hint)
+
+    // This is a full-width #. The value is bad too, but the name comes first.
+    expect run_command("- {twelve_bits}", input: "＃ offset = -12.7 (old)\noffset = -12.5\n")
+      == failure(1, `line 1: name "＃ offset" can't begin with U+FF03, ` + hint)
+  })
+}
+
+test "a name with nothing that can be seen is refused as a missing one" with scenarios {
+  with_tool(() => {
+    expect run_command("- {twelve_bits}", input: "offset = 1\n\u{a0} = 5\n")
+      == failure(1, "line 2: expected NAME = VALUE")
   })
 }
 
