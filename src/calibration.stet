@@ -26,11 +26,20 @@ pub fn Refusal.message(self) -> Text {
   }
 }
 
+spec fn seen_in(text: Str) -> [Char] {
+  text.chars.filter(each => not each.is_space() and not unicode.is_default_ignorable(each))
+}
+
 // Every line that isn't blank or a comment has to give a constant. What counts is the first
 // character that can be seen.
 pub spec fn is_entry(line: Str) -> Bool {
-  seen = line.chars.filter(each => not each.is_space() and not unicode.is_default_ignorable(each))
+  seen = seen_in(line)
   seen.size > 0 and seen[0] != '#'
+}
+
+spec fn begins_well(name: Str) -> Bool {
+  seen = seen_in(name)
+  seen.size > 0 and is_word_character(seen[0])
 }
 
 pub spec fn name_in(line: Str) -> Str { line.cut('=').0.trim() }
@@ -48,6 +57,13 @@ pub spec fn are_constants_of(constants: [Constant], lines: [Str]) -> Bool {
 pub fn parse(file: [u8]) -> List<Constant> fails Refusal {
   spec lines = file.utf8_lossy().trim_prefix("\u{feff}").lines()
   claim if succeeds { are_constants_of(result, lines) }
+
+  // A file is never accepted if a name breaks the rule for names.
+  claim if succeeds {
+    every line in lines {
+      if is_entry(line) { begins_well(name_in(line)) }
+    }
+  }
 
   // No name is given twice.
   claim if succeeds {
@@ -150,6 +166,12 @@ fn refuse_hidden_line(line: Str, line_number: Int) {
 
 fn is_visible(character: Char) -> Bool {
   not character.is_space() and not unicode.is_default_ignorable(character)
+}
+
+// A letter, a mark or a number of any script, or `_`. U+FFFD, which stands for a byte that isn't
+// UTF-8, is a symbol.
+fn is_word_character(character: Char) -> Bool {
+  character == '_' or unicode.category(character).label[0] is 'L' | 'M' | 'N'
 }
 
 fn is_line_break(character: Char) -> Bool {

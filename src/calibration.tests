@@ -178,3 +178,49 @@ test "whatever ends a line, no constant goes missing without a refusal" {
     }
   }
 }
+
+fn unseen_characters() -> List<Char> {
+  characters_with("White_Space") + characters_with("Default_Ignorable_Code_Point")
+}
+
+// Calls `check` with each character that can be seen, and whether it's a letter, mark or number.
+fn for_each_visible(check: fn(Char, Bool)) {
+  unseen = Set.of(unseen_characters())
+  letters = Set.of(characters_with("L") + characters_with("M") + characters_with("N"))
+  for code in 0..=0x10ffff {
+    character = Char.of(u32(code)) else continue
+    if not unseen.has(character) { check(character, letters.has(character)) }
+  }
+}
+
+test "a name may begin with any letter, mark or number, or _, and with nothing else" {
+  for_each_visible((character, is_letter) => {
+    // One starts a comment, and the other ends the name.
+    if character is '#' | '=' { return }
+
+    name = "{character} a"
+    if is_letter or character == '_' {
+      expect listed("{name} = 1") == "{name}:1"
+    } else {
+      message = refusal("{name} = 1")
+      expect message.starts_with("line 1: name \"{name}\" can't begin with ")
+      expect message.ends_with("only # starts a comment")
+    }
+  })
+}
+
+test "a character that can't be seen neither spoils a name nor saves one" {
+  for unseen in unseen_characters() {
+    // A line break has its own tests.
+    if unseen == '\n' or is_line_break(unseen) { continue }
+
+    expect values_in("{unseen} {unseen}a = 1") == "1"
+    expect refusal("{unseen} {unseen}// a = 1").contains("// a\" can't begin with '/'")
+    expect refusal("{unseen} {unseen} = 1") == "line 1: expected NAME = VALUE"
+  }
+}
+
+test "a byte that isn't UTF-8 is no letter, even if it is one in Latin-1" {
+  byte = u8(each(128..256))
+  expect refusal(concat([[byte], "a = 1"])).starts_with("line 1: name \"\u{fffd}a\" can't begin ")
+}
