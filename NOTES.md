@@ -1,10 +1,9 @@
 # Notes
 
 ## Open questions about the spec
-- **Should a name be limited to certain characters?** The spec doesn't say, so a name is whatever
-  comes before the `=`. Only `#` starts a comment, so `// serial = 4417` is a constant, and moves
-  the later ones up a power. `gain -= 2` is +2, under the name `gain -`. The table shows such a
-  name, but there's no warning.
+- **Is a control character one that "can be seen"?** Here it is. Only what Unicode calls white space
+  or ignorable can't be seen, just as when a comment is told from a constant. So a name with a NUL or
+  an ESC at its edge is refused, and the message gives that character's code.
 
 ## Rules that must always hold
 1. With all the printed constants keyed in together, no reading anywhere in my range moves by more
@@ -39,6 +38,9 @@
   from being blank or a comment.
 - A line ends with LF or CR LF. Any other line break in the middle of a line is refused, since it
   could hide a constant. Those are a lone CR, VT, FF, U+0085, U+2028 and U+2029.
+- A name with nothing that can be seen is refused as a missing name is.
+- A line with a bad name is refused for that, even if it also has a bad value or a hidden line break.
+  If the name begins wrongly, the message says that only `#` starts a comment.
 - A name that's given twice is refused, and so is a file with no constants. Only the first fault in
   a file is reported.
 - A file is read as UTF-8, and any other byte becomes U+FFFD. Names that differ only in such bytes

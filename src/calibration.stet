@@ -9,6 +9,7 @@ pub data Constant { name: Text, number: Number }
 pub type Refusal =
   | no_constants
   | no_name(line: Int)
+  | bad_start(line: Int, name: Text, first: Char)
   | hidden_line(line: Int, ending: Char)
   | repeated_name(line: Int, name: Text)
   | bad_constant(line: Int, name: Text, text: Text, flaw: Flaw)
@@ -17,6 +18,9 @@ pub fn Refusal.message(self) -> Text {
   match self {
     :no_constants => "there are no constants"
     :no_name(line) => "line {line}: expected NAME = VALUE"
+    :bad_start(line, name, first) =>
+      "line {line}: name \"{name}\" can't begin with {number.identify(first)}, "
+        + "and only # starts a comment"
     :hidden_line(line, '\r') => "line {line}: a carriage return needs a line feed after it"
     :hidden_line(line, ending) =>
       "line {line}: {number.identify(ending)} may look like a new line, but isn't a line feed"
@@ -96,7 +100,14 @@ pub fn parse(file: [u8]) -> List<Constant> fails Refusal {
   claim if fails :no_name(line) {
     1 <= line <= lines.size
       and is_entry(lines[line - 1])
-      and (not lines[line - 1].has('=') or name_in(lines[line - 1]).size == 0)
+      and (not lines[line - 1].has('=') or seen_in(name_in(lines[line - 1])).size == 0)
+  }
+
+  claim if fails :bad_start(line, name, _) {
+    1 <= line <= lines.size
+      and is_entry(lines[line - 1])
+      and name == name_in(lines[line - 1])
+      and not begins_well(name)
   }
 
   claim if fails :hidden_line(line, ending) {
@@ -118,7 +129,7 @@ pub fn parse(file: [u8]) -> List<Constant> fails Refusal {
       continue
     }
 
-    // The value is read first, so that a line break inside it is refused by name.
+    // The constant is read first, so that a line break inside its value is refused by name.
     constant = parse_line(line, index + 1)
     refuse_hidden_line(line, index + 1)
     if constants.any(earlier => earlier.name == constant.name) {
@@ -147,10 +158,25 @@ fn parse_line(line: Str, line_number: Int) -> Constant {
   (before, some(after)) = line.cut('=') else fail Refusal.no_name(line_number)
   name = before.trim()
   text = after.trim()
-  if name.is_empty() { fail Refusal.no_name(line_number) }
+  refuse_bad_name(name, line_number)
 
   value = number.read(text) catch flaw { fail Refusal.bad_constant(line_number, name, text, flaw) }
   Constant { name, number: value }
+}
+
+// A mark such as // or ; at the start of a name means that the line was meant as a comment.
+fn refuse_bad_name(name: Str, line_number: Int) {
+  claim if seen_in(name).size == 0 {
+    fails :no_name(line) and line == line_number
+  } else if not begins_well(name) {
+    fails :bad_start(line, refused, _) and line == line_number and refused == name
+  } else {
+    succeeds
+  }
+
+  seen = name.char_list().filter(is_visible)
+  first = seen.first() else fail Refusal.no_name(line_number)
+  if not is_word_character(first) { fail Refusal.bad_start(line_number, name, first) }
 }
 
 // An editor may start a new line at any of Unicode's line breaks. If a comment or a name swallowed
