@@ -72,6 +72,17 @@ test "a line that's commented out with anything but # is refused" with scenarios
   })
 }
 
+test "a sign or a point on the wrong side of the = is refused" with scenarios {
+  with_tool(() => {
+    expect run_command("- {twelve_bits}", input: "offset -= 12.503184\nspan = 4.1723251e-2\n")
+      == failure(1, `line 1: name "offset -" can't end with '-'`)
+    expect run_command("- {twelve_bits}", input: "gain .=5\n")
+      == failure(1, `line 1: name "gain ." can't end with '.'`)
+    expect run_command("- {twelve_bits}", input: "offset = 1\ngain .\u{a0}=5\n")
+      == failure(1, "line 2: name \"gain .\u{a0}\" can't end with '.'")
+  })
+}
+
 test "a name with nothing that can be seen is refused as a missing one" with scenarios {
   with_tool(() => {
     expect run_command("- {twelve_bits}", input: "offset = 1\n\u{a0} = 5\n")
