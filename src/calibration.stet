@@ -46,6 +46,10 @@ spec fn begins_well(name: Str) -> Bool {
   seen.size > 0 and is_word_character(seen[0])
 }
 
+spec fn ends_well(name: Str) -> Bool {
+  seen_in(name).last() is some(last) and (is_word_character(last) or last is ')' | ']')
+}
+
 pub spec fn name_in(line: Str) -> Str { line.cut('=').0.trim() }
 
 pub spec fn value_in(line: Str) -> Str { (line.cut('=').1 else "").trim() }
@@ -65,7 +69,14 @@ pub fn parse(file: [u8]) -> List<Constant> fails Refusal {
   // A file is never accepted if a name breaks the rule for names.
   claim if succeeds {
     every line in lines {
-      if is_entry(line) { begins_well(name_in(line)) }
+      if is_entry(line) { begins_well(name_in(line)) and ends_well(name_in(line)) }
+    }
+  }
+
+  // No sign or point is lost just before the `=`, whatever the rule for names may be.
+  claim if succeeds {
+    every constant in result {
+      seen_in(constant.name).last() is not some('-' | '+' | '.' | '−')
     }
   }
 

@@ -209,12 +209,27 @@ test "a name may begin with any letter, mark or number, or _, and with nothing e
   })
 }
 
+test "a name may end with any letter, mark or number, or _, ) or ], and with nothing else" {
+  for_each_visible((character, is_letter) => {
+    if character == '=' { return }
+
+    name = "a {character}"
+    if is_letter or character is '_' | ')' | ']' {
+      expect listed("{name} = 1") == "{name}:1"
+    } else {
+      expect refusal("{name} = 1")
+        == "line 1: name \"{name}\" can't end with {number.identify(character)}"
+    }
+  })
+}
+
 test "a character that can't be seen neither spoils a name nor saves one" {
   for unseen in unseen_characters() {
     // A line break has its own tests.
     if unseen == '\n' or is_line_break(unseen) { continue }
 
-    expect values_in("{unseen} {unseen}a = 1") == "1"
+    expect values_in("{unseen} {unseen}a{unseen} {unseen}= 1") == "1"
+    expect refusal("a -{unseen} {unseen}= 1").ends_with("can't end with '-'")
     expect refusal("{unseen} {unseen}// a = 1").contains("// a\" can't begin with '/'")
     expect refusal("{unseen} {unseen} = 1") == "line 1: expected NAME = VALUE"
   }
@@ -223,4 +238,5 @@ test "a character that can't be seen neither spoils a name nor saves one" {
 test "a byte that isn't UTF-8 is no letter, even if it is one in Latin-1" {
   byte = u8(each(128..256))
   expect refusal(concat([[byte], "a = 1"])).starts_with("line 1: name \"\u{fffd}a\" can't begin ")
+  expect refusal(concat(["a", [byte], "=1"])) == "line 1: name \"a\u{fffd}\" can't end with U+FFFD"
 }
