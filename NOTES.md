@@ -14,6 +14,9 @@
    table. It's never read as some other number.
 5. No one constant could be rounded any shorter without breaking rule 1 or 3, and none is longer to
    key in than the one I had.
+6. A file in which any name begins or ends against the rule for names (README.md) never gives a
+   table, and no name that keeps the rule is refused for how it's spelled.
+7. When a name is refused, the line and the name in the message are its own.
 
 ## Other rules
 - A constant, and the budget, mean the double that strtod makes of the text. So 10000000.00000000093

@@ -10,6 +10,7 @@ pub type Refusal =
   | no_constants
   | no_name(line: Int)
   | bad_start(line: Int, name: Text, first: Char)
+  | bad_end(line: Int, name: Text, last: Char)
   | hidden_line(line: Int, ending: Char)
   | repeated_name(line: Int, name: Text)
   | bad_constant(line: Int, name: Text, text: Text, flaw: Flaw)
@@ -21,6 +22,8 @@ pub fn Refusal.message(self) -> Text {
     :bad_start(line, name, first) =>
       "line {line}: name \"{name}\" can't begin with {number.identify(first)}, "
         + "and only # starts a comment"
+    :bad_end(line, name, last) =>
+      "line {line}: name \"{name}\" can't end with {number.identify(last)}"
     :hidden_line(line, '\r') => "line {line}: a carriage return needs a line feed after it"
     :hidden_line(line, ending) =>
       "line {line}: {number.identify(ending)} may look like a new line, but isn't a line feed"
@@ -50,6 +53,8 @@ spec fn ends_well(name: Str) -> Bool {
   seen_in(name).last() is some(last) and (is_word_character(last) or last is ')' | ']')
 }
 
+spec fn hides_sign(name: Str) -> Bool { seen_in(name).last() is some('-' | '+' | '.' | '−') }
+
 pub spec fn name_in(line: Str) -> Str { line.cut('=').0.trim() }
 
 pub spec fn value_in(line: Str) -> Str { (line.cut('=').1 else "").trim() }
@@ -75,9 +80,7 @@ pub fn parse(file: [u8]) -> List<Constant> fails Refusal {
 
   // No sign or point is lost just before the `=`, whatever the rule for names may be.
   claim if succeeds {
-    every constant in result {
-      seen_in(constant.name).last() is not some('-' | '+' | '.' | '−')
-    }
+    every constant in result { not hides_sign(constant.name) }
   }
 
   // No name is given twice.
@@ -121,6 +124,14 @@ pub fn parse(file: [u8]) -> List<Constant> fails Refusal {
       and not begins_well(name)
   }
 
+  claim if fails :bad_end(line, name, _) {
+    1 <= line <= lines.size
+      and is_entry(lines[line - 1])
+      and name == name_in(lines[line - 1])
+      and begins_well(name)
+      and not ends_well(name)
+  }
+
   claim if fails :hidden_line(line, ending) {
     1 <= line <= lines.size and is_line_break(ending) and lines[line - 1].char_list().has(ending)
   }
@@ -135,6 +146,11 @@ pub fn parse(file: [u8]) -> List<Constant> fails Refusal {
   contents = file.utf8_lossy()
   var constants = List<Constant>()
   for index, line in contents.trim_prefix("\u{feff}").lines() {
+    invariant every constant in constants { not hides_sign(constant.name) }
+    invariant every constant in constants {
+      any earlier in lines[..index] { is_entry(earlier) and constant.name == name_in(earlier) }
+    }
+
     if is_blank_or_comment(line) {
       refuse_hidden_line(line, index + 1)
       continue
@@ -175,19 +191,29 @@ fn parse_line(line: Str, line_number: Int) -> Constant {
   Constant { name, number: value }
 }
 
-// A mark such as // or ; at the start of a name means that the line was meant as a comment.
+// A mark at the start of a name, such as // or ;, was likely meant to begin a comment. One at its
+// end, such as - or ., was likely meant for the value.
 fn refuse_bad_name(name: Str, line_number: Int) {
   claim if seen_in(name).size == 0 {
     fails :no_name(line) and line == line_number
   } else if not begins_well(name) {
     fails :bad_start(line, refused, _) and line == line_number and refused == name
+  } else if not ends_well(name) {
+    fails :bad_end(line, refused, _) and line == line_number and refused == name
   } else {
     succeeds
   }
 
+  claim if succeeds { not hides_sign(name) }
+
   seen = name.char_list().filter(is_visible)
   first = seen.first() else fail Refusal.no_name(line_number)
   if not is_word_character(first) { fail Refusal.bad_start(line_number, name, first) }
+
+  last = seen[seen.size - 1]
+  if not is_word_character(last) and last is not ')' | ']' {
+    fail Refusal.bad_end(line_number, name, last)
+  }
 }
 
 // An editor may start a new line at any of Unicode's line breaks. If a comment or a name swallowed

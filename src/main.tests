@@ -90,6 +90,27 @@ test "a name with nothing that can be seen is refused as a missing one" with sce
   })
 }
 
+test "a name may have anything between its first and last characters" with scenarios {
+  input = "Zero offset (kPa) = 1.5\nc[1] = 0.25\nα₂ = 0\n_x^3 = 0\n4th-order = 0\n"
+  expected = """
+    constant           term  given  digits  trimmed  digits
+    Zero offset (kPa)  1     1.5         2  1.5           2
+    c[1]               x     0.25        2  0.25          2
+    α₂                 x^2   0           0  0             0
+    _x^3               x^3   0           0  0             0
+    4th-order          x^4   0           0  0             0
+
+    Digits:       4 given, 4 kept
+    Budget:       0 at every raw count from 0 to 100
+    Worst error:  0 at raw count 0
+
+    """
+  with_tool(() => {
+    expect run_command("- --from 0 --to 100 --budget 0", input: input)
+      == CommandResult { stdout: expected }
+  })
+}
+
 test "a bad command line is refused" with scenarios {
   with_tool(() => {
     expect run_command("probe --from 0 --to 9 --budget 1%")
