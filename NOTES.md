@@ -4,6 +4,8 @@
 - **Is a control character one that "can be seen"?** Here it is. Only what Unicode calls white space
   or ignorable can't be seen, just as when a comment is told from a constant. So a name with a NUL or
   an ESC at its edge is refused, and the message gives that character's code.
+- **Does rule 6 let a name hold a hidden line break, such as U+2028?** Here it doesn't. That's taken
+  as a fault of the line and not of the name's spelling, since it could hide a constant.
 
 ## Rules that must always hold
 1. With all the printed constants keyed in together, no reading anywhere in my range moves by more

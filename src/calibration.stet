@@ -53,16 +53,23 @@ spec fn ends_well(name: Str) -> Bool {
   seen_in(name).last() is some(last) and (is_word_character(last) or last is ')' | ']')
 }
 
+spec fn has_good_names(lines: [Str]) -> Bool {
+  every line in lines {
+    if is_entry(line) { begins_well(name_in(line)) and ends_well(name_in(line)) }
+  }
+}
+
 spec fn hides_sign(name: Str) -> Bool { seen_in(name).last() is some('-' | '+' | '.' | '−') }
 
 pub spec fn name_in(line: Str) -> Str { line.cut('=').0.trim() }
 
 pub spec fn value_in(line: Str) -> Str { (line.cut('=').1 else "").trim() }
 
-// Each entry gives one constant, with its name and its very text. The first is the constant term.
+// Each entry has a good name, and gives one constant, with that name and its very text. The first
+// is the constant term.
 pub spec fn are_constants_of(constants: [Constant], lines: [Str]) -> Bool {
   entries = lines.filter(line => is_entry(line))
-  constants.size == entries.size and every power, entry in entries {
+  has_good_names(lines) and constants.size == entries.size and every power, entry in entries {
     constants[power].name == name_in(entry) and constants[power].number.text == value_in(entry)
   }
 }
@@ -71,11 +78,13 @@ pub fn parse(file: [u8]) -> List<Constant> fails Refusal {
   spec lines = file.utf8_lossy().trim_prefix("\u{feff}").lines()
   claim if succeeds { are_constants_of(result, lines) }
 
-  // A file is never accepted if a name breaks the rule for names.
-  claim if succeeds {
-    every line in lines {
-      if is_entry(line) { begins_well(name_in(line)) and ends_well(name_in(line)) }
-    }
+  // The first bad name is the one that's reported, ahead of any value on its own line or below.
+  claim if fails :bad_start(line, _, _) | :bad_end(line, _, _) {
+    1 <= line <= lines.size and has_good_names(lines[..line - 1])
+  }
+
+  claim if fails :bad_constant(line, _, _, _) {
+    1 <= line <= lines.size and has_good_names(lines[..line])
   }
 
   // No sign or point is lost just before the `=`, whatever the rule for names may be.
@@ -146,6 +155,7 @@ pub fn parse(file: [u8]) -> List<Constant> fails Refusal {
   contents = file.utf8_lossy()
   var constants = List<Constant>()
   for index, line in contents.trim_prefix("\u{feff}").lines() {
+    invariant are_constants_of(constants, lines[..index])
     invariant every constant in constants { not hides_sign(constant.name) }
     invariant every constant in constants {
       any earlier in lines[..index] { is_entry(earlier) and constant.name == name_in(earlier) }

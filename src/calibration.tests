@@ -138,6 +138,32 @@ test "a stray character anywhere in any constant is refused by that name" (
   panic("the file was accepted")
 }
 
+test "a bad name anywhere in a file is refused on its own line, ahead of later faults" (
+  entries: Entries,
+  which: u8,
+) {
+  power = Int(which) % entries.size
+  line = 1 + power + entries[..power + 1].count(entry => entry.above != :nothing)
+  gap = gap_text(entries[power].gap)
+  (name, fault) = each(
+    ("// c", "can't begin with '/', and only # starts a comment"),
+    ("* c -", "can't begin with '*', and only # starts a comment"),
+    (")", "can't begin with ')', and only # starts a comment"),
+    ("c +", "can't end with '+'"),
+    ("b\u{2028}c.", "can't end with '.'"),
+  )
+
+  values: List<Text> = List.filled_by(entries.size, at => if at < power { "1" } else { "1O" })
+  file = file_of(entries, values).replace("c{power}{gap}={gap}1O", "{name}{gap}={gap}1O")
+  expect refusal("{file}; later = 1") == "line {line}: name \"{name}\" {fault}"
+}
+
+test "a fault above a bad name is the one that's reported" {
+  expect parse("a = 1O\n// b = 2") fails :bad_constant(1, "a", _, _)
+  expect parse("a = 1\na = 2\nb -= 2") fails :repeated_name(2, "a")
+  expect parse("// A probe\n// b = 2") fails :no_name(1)
+}
+
 fn characters_with(property: Str) -> List<Char> {
   ranges = unicode.property_ranges(property) else panic("Unicode has that property")
   var characters = List<Char>()
