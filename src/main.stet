@@ -71,6 +71,7 @@ fn run(options: Options) {
   }
 
   given = calibration.parse(file) catch refusal { fail Failure.refused(refusal.message()) }
+  prove file.utf8_lossy().size <= Size.max_items()  // The first claim reads the file as text.
 
   trimmed = trim.trim(given.map(constant => constant.number), counts, budget)
   io.with_stdout(add => add(report.text(given, trimmed, counts, budget))) catch e {
