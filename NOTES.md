@@ -2,8 +2,8 @@
 
 ## Open questions about the spec
 - **Is a control character one that "can be seen"?** Here it is. Only what Unicode calls white space
-  or ignorable can't be seen, just as when a comment is told from a constant. So a name with a NUL or
-  an ESC at its edge is refused, and the message gives that character's code.
+  or ignorable can't be seen, just as when a comment is told from a constant. So a name with a NUL
+  or an ESC at its edge is refused, and the message gives that character's code.
 - **Does rule 6 let a name hold a hidden line break, such as U+2028?** Here it doesn't. That's taken
   as a fault of the line and not of the name's spelling, since it could hide a constant.
 
@@ -44,8 +44,8 @@
 - A line ends with LF or CR LF. Any other line break in the middle of a line is refused, since it
   could hide a constant. Those are a lone CR, VT, FF, U+0085, U+2028 and U+2029.
 - A name with nothing that can be seen is refused as a missing name is.
-- A line with a bad name is refused for that, even if it also has a bad value or a hidden line break.
-  If the name begins wrongly, the message says that only `#` starts a comment.
+- A line with a bad name is refused for that, even if it has a bad value or a hidden line break
+  too. If the name begins wrongly, the message says that only `#` starts a comment.
 - A name that's given twice is refused, and so is a file with no constants. Only the first fault in
   a file is reported.
 - A file is read as UTF-8, and any other byte becomes U+FFFD. Names that differ only in such bytes

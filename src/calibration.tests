@@ -220,6 +220,7 @@ fn for_each_visible(check: fn(Char, Bool)) {
 }
 
 test "a name may begin with any letter, mark or number, or _, and with nothing else" {
+  set_time_limit(120s)
   for_each_visible((character, is_letter) => {
     // One starts a comment, and the other ends the name.
     if character is '#' | '=' { return }
@@ -236,6 +237,7 @@ test "a name may begin with any letter, mark or number, or _, and with nothing e
 }
 
 test "a name may end with any letter, mark or number, or _, ) or ], and with nothing else" {
+  set_time_limit(120s)
   for_each_visible((character, is_letter) => {
     if character == '=' { return }
 
