@@ -1,11 +1,9 @@
 # Notes
 
 ## Open questions about the spec
-- **Is a control character one that "can be seen"?** Here it is. Only what Unicode calls white space
-  or ignorable can't be seen, just as when a comment is told from a constant. So a name with a NUL
-  or an ESC at its edge is refused, and the message gives that character's code.
-- **Does rule 6 let a name hold a hidden line break, such as U+2028?** Here it doesn't. That's taken
-  as a fault of the line and not of the name's spelling, since it could hide a constant.
+- **What if no budget of six digits would be accepted?** An untrimmed error can be above 1.79769e308,
+  where huge terms cancel in floats but not in the given curve. Naming a budget would break rule 10,
+  so the exit code is 4 and the message says `needs a budget above 1.79769e308 at raw count N`.
 
 ## Rules that must always hold
 1. With all the printed constants keyed in together, no reading anywhere in my range moves by more
@@ -19,19 +17,24 @@
 6. A file in which any name begins or ends against the rule for names (README.md) never gives a
    table, and no name that keeps the rule is refused for how it's spelled.
 7. When a name is refused, the line and the name in the message are its own.
+8. With all the printed constants keyed into an instrument of the kind that I named, every reading
+   in my range is finite, and within my budget of the given curve.
+9. Both errors that are printed really are the worst, and fall at the counts that are printed.
+10. When I'm told what budget is needed, the same run with that budget gives me a table.
 
 ## Other rules
 - A constant, and the budget, mean the double that strtod makes of the text. So 10000000.00000000093
   becomes 1e7 with a worst error of 0, and 1.1 isn't cut to 1 at a budget of 0.1, since its double
   is a hair above 1.1.
-- The curves are compared in exact arithmetic, and the instrument's own rounding isn't counted. One
-  that works in 32-bit floats needs a margin of its own.
+- The error at a count is the exact distance between the instrument's reading from the printed
+  constants and the exact reading from the given ones. A reading that isn't finite breaks any budget.
 - "As few digits as it can" means that no one constant could be shorter (rule 5), and isn't a
   promise of the fewest possible. A larger budget can, now and then, keep a digit or two more.
 - "At every raw count" is about the answer, which is just what a visit to each count would give. It
   doesn't call for those visits.
 - A coefficient matters (rule 3) when its own term is above the budget at either end of the range.
-  It may then be shortened, but never to 0, even if rounding another constant would make up for it.
+  It may then be shortened, but never to a spelling that the instrument stores as 0, even if
+  rounding another constant would make up for it.
 - Digits are significant digits. 0 has none, 1200 and 0.0012 have two, and 1.200 has four.
 - A rounding that would take more keys isn't used, even if it has fewer digits, so 99 never becomes
   100.
@@ -40,9 +43,10 @@
 - A constant that isn't 0, but is so small that strtod reads it as 0, is refused.
 - A `#` after a value is a stray character, and doesn't start a comment.
 - Characters that can't be seen, such as a no-break space or a byte-order mark, don't stop a line
-  from being blank or a comment.
+  from being blank or a comment. They're what Unicode calls white space or ignorable, so a control
+  character such as NUL can be seen, and a name with one at its edge is refused.
 - A line ends with LF or CR LF. Any other line break in the middle of a line is refused, since it
-  could hide a constant. Those are a lone CR, VT, FF, U+0085, U+2028 and U+2029.
+  could hide a constant, even inside a name. Those are a lone CR, VT, FF, U+0085, U+2028 and U+2029.
 - A name with nothing that can be seen is refused as a missing name is.
 - A line with a bad name is refused for that, even if it has a bad value or a hidden line break
   too. If the name begins wrongly, the message says that only `#` starts a comment.
@@ -53,4 +57,6 @@
 - Raw counts are whole numbers, which may be negative, and the range includes both ends.
 - The budget is an absolute error, and may be 0. An error that equals it is allowed.
 - The worst error has no sign. It's rounded to six digits, or more if that would put it above the
-  budget.
+  budget. So is the untrimmed error, and for both a tie goes to the lowest count.
+- The budget that's needed is the least number of at most six digits whose double isn't below the
+  untrimmed error. So an error of just the double of 0.1 needs 0.1, and not 0.100001.
