@@ -61,3 +61,35 @@ pub fn sensor(edit rng: Rng) -> Sensor {
 
   Sensor { constants, first, last, budget }
 }
+
+// A sensor on an instrument that works in 32-bit floats. Its budget is near what the floats cost,
+// and some readings are near the largest float or the smallest.
+pub fn float_sensor(edit rng: Rng) -> Sensor {
+  width = rng.below(300)
+  first = match rng.below(6) {
+    0 => 0
+    1 => -width / 2
+    2 => (1 << 24) - width / 2
+    3 => rng.between(-(1 << 32), 1 << 32)
+    4 => [Int.min_value(), Int.max_value() - width][rng.below(2)]
+    else => rng.below(5000)
+  }
+
+  count_magnitude = (F64(first).abs() + F64(width + 1)).log10()
+  reading_magnitude = match rng.below(8) {
+    0 => rng.between(37, 38)
+    1 => rng.between(-44, -36)
+    else => rng.between(-3, 6)
+  }
+
+  var constants = List<Text>()
+  for power in 0..rng.between(1, 5) {
+    term_magnitude = reading_magnitude - if rng.chance(0.5) { 0 } else { rng.below(12) }
+    magnitude = term_magnitude - (count_magnitude * F64(power)).to_int_clamped(0, 99)
+    constants.push(if rng.chance(0.1) { "0.0" } else { constant(edit rng, magnitude) })
+  }
+
+  budget = "{rng.between(1, 999)}e{reading_magnitude - 2 - rng.below(9)}"
+  arithmetic = ["float32", "float32-fused"][rng.below(2)]
+  Sensor { constants, first, last: first + width, budget, arithmetic }
+}

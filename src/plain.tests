@@ -61,7 +61,13 @@ pub fn roundings(given: Str) -> List<Text> {
 }
 
 // What a user gives the program.
-pub data Sensor { constants: List<Text>, first: Int, last: Int, budget: Text }
+pub data Sensor {
+  constants: List<Text>,
+  first: Int,
+  last: Int,
+  budget: Text,
+  arithmetic: Text = "exact",
+}
 
 // The double that a text means, times 2^1074. Doubling a double is exact.
 pub fn exactly(text: Str) -> Integer {
@@ -72,6 +78,28 @@ pub fn exactly(text: Str) -> Integer {
   }
 
   (Integer.from_float(scaled) else panic("a value is finite")).shl(1074 - doublings)
+}
+
+// The nearest 32-bit float, on the scale of `exactly`, or none if that's infinite. It has 24 bits,
+// none of them worth less than 2^-149, and is below 2^128.
+pub fn to_float32(amount: Integer) -> Integer? {
+  dropped = max(amount.magnitude.bit_length() - 24, 1074 - 149)
+  kept = amount.div_rounded(Integer.from_int(1).shl(dropped), :half_even) else panic("it isn't 0")
+  rounded = kept.shl(dropped)
+  if rounded.magnitude.bit_length() > 1074 + 128 { none } else { rounded }
+}
+
+// What an instrument that works in 32-bit floats reads, or none if that isn't finite. A sum that
+// isn't finite never becomes so again.
+pub fn float_reading(constants: [Integer], count: Int, arithmetic: Str) -> Integer? {
+  x = (try to_float32(Integer.from_int(count).shl(1074))).shr(1074)
+  var sum = try to_float32(constants[constants.size - 1])
+  for constant in reverse constants[..constants.size - 1] {
+    product = if arithmetic == "float32-fused" { sum.mul(x) } else { try to_float32(sum.mul(x)) }
+    sum = try to_float32(product.add(try to_float32(constant)))
+  }
+
+  sum
 }
 
 fn term(coefficient: Integer, power: Size, count: Int) -> Integer {

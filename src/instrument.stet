@@ -1,0 +1,39 @@
+// How an instrument stores its constants, and works out a reading in 32-bit floats.
+
+import ./number { Number }
+
+pub table Arithmetic | label: Str {
+  exact              | "exact"
+  float32            | "float32"
+  float32_fused      | "float32-fused"
+}
+
+pub fn store(constant: Number) -> F32 { F32(constant.value) }
+
+// Horner's rule, from the last constant down to the constant term, which comes first in the list.
+pub spec fn reading(stored: [F32], count: Int, arithmetic: Arithmetic) -> F32 {
+  if stored.size == 0 { return 0.0 }
+  if stored.size == 1 { return stored[0] }
+
+  higher = reading(stored[1..], count, arithmetic)
+  if arithmetic is :float32_fused {
+    higher.mul_add(F32(count), stored[0])
+  } else {
+    higher * F32(count) + stored[0]
+  }
+}
+
+pub inline fn read(stored: [F32], count: Int, arithmetic: Arithmetic) -> F32 {
+  claim identical(result, reading(stored, count, arithmetic))
+
+  x = F32(count)
+  var sum = stored.last() else return 0.0
+  for power in reverse 0..stored.size - 1 {
+    invariant identical(sum, reading(stored[power..], count, arithmetic))
+
+    constant = stored[power]
+    sum = if arithmetic is :float32_fused { sum.mul_add(x, constant) } else { sum * x + constant }
+  }
+
+  sum
+}
