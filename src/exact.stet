@@ -18,12 +18,35 @@ pub fn units(value: F64) -> Integer {
   require value.is_finite()
   claim result.value() == meaning(value)
 
+  (is_negative, significand, shift) = take_apart(value)
+  Integer.from_sign_and_magnitude(is_negative, Nat.from_u64(significand)).shl(shift)
+}
+
+// Counts the whole ticks of 2^`scale` units in a double, with no big numbers. Returns none if it
+// isn't finite, or has 2^53 ticks or more.
+pub inline fn ticks(value: F64, scale: Size) -> Int? {
+  claim if result is some(whole) {
+    value.is_finite()
+      and (meaning(value) - whole * big.power(2, scale)).abs() <= big.power(2, scale)
+  }
+
+  (is_negative, significand, shift) = take_apart(value)
+  if not value.is_finite() or shift > scale { return none }
+
+  size = if scale - shift >= 53 { 0 } else { Int(significand >> (scale - shift)) }
+  if is_negative { -size } else { size }
+}
+
+// Returns a double's sign, its significand, and how far to shift that left to give units.
+inline fn take_apart(value: F64) -> (Bool, u64, Size) {
+  claim result.1 < 1 << 53
+  claim meaning(value) == (if result.0 { -1 } else { 1 }) * Int(result.1) * big.power(2, result.2)
+
   bits = value.bits()
   exponent = Int((bits >> 52) & 0x7ff)
   fraction = bits & ((1 << 52) - 1)
   significand = if exponent == 0 { fraction } else { fraction + (1 << 52) }
-  Integer.from_sign_and_magnitude(bits >> 63 == 1, Nat.from_u64(significand))
-    .shl(max(exponent - 1, 0))
+  (bits >> 63 == 1, significand, max(exponent - 1, 0))
 }
 
 // Returns none if the amount is too large for a double.
@@ -34,6 +57,10 @@ pub fn nearest_float(amount: Integer) -> F64? {
 expect units(F64.from_bits(1)) == Integer.from_int(1)
 expect units(-1.5) == Integer.from_int(-3).shl(1073)
 expect units(-0.0).is_zero()
+expect ticks(-2.75, unit_bits - 1) == -5
+expect ticks(1e-300, unit_bits) == 0
+expect ticks(1e16, unit_bits) is none
+expect ticks(F64.infinity(), 9999) is none
 expect nearest_float(units(F64.max_value()).shl(1)) is none
 
 test "a double's units convert back to that double" (bits: u64, generated: F64) {

@@ -87,6 +87,34 @@ proof fn product_is_within(distance: Int, slope: Int, width: Int, steepest: Int)
   claim (distance * slope).abs() <= steepest * width
 }
 
+// Returns the slope of the straight line through the polynomial's ends, and a distance from that
+// line that it never exceeds between them.
+pub fn straighten(coefficients: [Integer], first: Int, last: Int) -> (Integer, Integer) {
+  require first <= last
+  claim every count in first..=last {
+    line = height(coefficients, first) + (count - first) * result.0.value()
+    (height(coefficients, count) - line).abs() <= result.1.value()
+  }
+
+  if first == last { return (Integer.from_int(0), Integer.from_int(0)) }
+  slope = slope_from(coefficients, first)
+  bend = slope_from(slope, last)
+  most_bend = sum_of_terms(bend, first, last)
+  width = Integer.from_int(last).sub_int(first)
+  (evaluate(slope, last), most_bend.mul(width.mul(width).shr(2)))
+}
+
+// Adds up each term's largest size in the range. That's a quicker bound than `bound`, but a looser
+// one where terms cancel.
+pub fn sum_of_terms(coefficients: [Integer], first: Int, last: Int) -> Integer {
+  claim every count in first..=last { height(coefficients, count).abs() <= result.value() }
+
+  if coefficients.is_empty() { return Integer.from_int(0) }
+  furthest = if i128(first) + last < 0 { first } else { last }
+  higher = sum_of_terms(coefficients[1..], first, last)
+  coefficients[0].abs().add(higher.mul_int(furthest).abs())
+}
+
 // Returns the polynomial that gives the average slope between `start` and any other count.
 fn slope_from(coefficients: [Integer], start: Int) -> List<Integer> {
   claim result.size == max(coefficients.size - 1, 0)
