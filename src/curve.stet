@@ -2,6 +2,7 @@
 
 import big { Integer }
 import ./exact
+import ./instrument { Arithmetic }
 import ./number { Number }
 import ./polynomial { evaluate, height }
 
@@ -13,32 +14,82 @@ pub data Counts { first: Int, last: Int } where first <= last
 
 pub data Worst { error: Integer, count: Int }
 
-// What an instrument reads at a raw count. The constant term comes first.
+// The exact reading at a raw count. The constant term comes first.
 pub spec fn reading(constants: [Number], count: Int) -> Int {
   if constants.size == 0 { return 0 }
   exact.meaning(constants[0].value) + count * reading(constants[1..], count)
 }
 
-pub spec fn error_at(given: [Number], trimmed: [Number], count: Int) -> Int {
-  (reading(trimmed, count) - reading(given, count)).abs()
+pub spec fn float_reading(constants: [Number], count: Int, arithmetic: Arithmetic) -> F64 {
+  F64(instrument.reading(constants.map(constant => instrument.store(constant)), count, arithmetic))
 }
 
-// No raw count has a larger error than `worst` says, and its count is the lowest with that error.
-pub spec fn is_worst(worst: Worst, given: [Number], trimmed: [Number], counts: Counts) -> Bool {
+pub spec fn is_finite_at(constants: [Number], count: Int, arithmetic: Arithmetic) -> Bool {
+  arithmetic is :exact or float_reading(constants, count, arithmetic).is_finite()
+}
+
+pub spec fn first_overflows_at(
+  constants: [Number],
+  count: Int,
+  counts: Counts,
+  arithmetic: Arithmetic,
+) -> Bool {
+  counts.first <= count <= counts.last
+    and not is_finite_at(constants, count, arithmetic)
+    and every lower in counts.first..count { is_finite_at(constants, lower, arithmetic) }
+}
+
+// How far the instrument's reading is from the given curve, if that reading is finite.
+pub spec fn error_at(given: [Number], kept: [Number], count: Int, arithmetic: Arithmetic) -> Int {
+  shown = if arithmetic is :exact {
+    reading(kept, count)
+  } else {
+    exact.meaning(float_reading(kept, count, arithmetic))
+  }
+
+  (shown - reading(given, count)).abs()
+}
+
+pub spec fn is_within_at(
+  given: [Number],
+  kept: [Number],
+  count: Int,
+  arithmetic: Arithmetic,
+  limit: Int,
+) -> Bool {
+  is_finite_at(kept, count, arithmetic) and error_at(given, kept, count, arithmetic) <= limit
+}
+
+// Every reading is finite, no raw count has a larger error than `worst` says, and its count is the
+// lowest with that error.
+pub spec fn is_worst(
+  worst: Worst,
+  given: [Number],
+  kept: [Number],
+  counts: Counts,
+  arithmetic: Arithmetic,
+) -> Bool {
   counts.first <= worst.count <= counts.last
-    and error_at(given, trimmed, worst.count) == worst.error.value()
+    and error_at(given, kept, worst.count, arithmetic) == worst.error.value()
     and (every count in counts.first..=counts.last {
-      error_at(given, trimmed, count) <= worst.error.value()
+      is_within_at(given, kept, count, arithmetic, worst.error.value())
     })
     and (every count in counts.first..worst.count {
-      error_at(given, trimmed, count) < worst.error.value()
+      error_at(given, kept, count, arithmetic) < worst.error.value()
     })
 }
 
-// Compares the curves at every raw count.
+// The curve as a polynomial with whole coefficients.
+pub fn coefficients(constants: [Number]) -> List<Integer> {
+  claim every count: Int { height(result, count) == reading(constants, count) }
+
+  constants.map(constant => exact.units(constant.value))
+}
+
+// Compares the curves at every raw count, in exact arithmetic.
 pub fn compare(given: [Number], trimmed: [Number], counts: Counts) -> Worst {
   require given.size == trimmed.size
-  claim is_worst(result, given, trimmed, counts)
+  claim is_worst(result, given, trimmed, counts, :exact)
 
   changes = List.filled_by(given.size, power => change(given[power], trimmed[power]))
   prove every count: Int {

@@ -22,6 +22,14 @@ pub fn units(value: F64) -> Integer {
   Integer.from_sign_and_magnitude(is_negative, Nat.from_u64(significand)).shl(shift)
 }
 
+// Returns how far a double is from an amount, or none if it isn't finite.
+pub fn distance(value: F64, amount: Integer) -> Integer? {
+  claim (result is not none) == value.is_finite()
+  claim if result is some(gap) { gap.value() == (meaning(value) - amount.value()).abs() }
+
+  if value.is_finite() { units(value).sub(amount).abs() } else { none }
+}
+
 // Counts the whole ticks of 2^`scale` units in a double, with no big numbers. Returns none if it
 // isn't finite, or has 2^53 ticks or more.
 pub inline fn ticks(value: F64, scale: Size) -> Int? {

@@ -106,36 +106,59 @@ fn term(coefficient: Integer, power: Size, count: Int) -> Integer {
   coefficient.mul(Integer.from_int(count).pow(power))
 }
 
-fn error_at(changes: [Integer], count: Int) -> Integer {
+fn exact_reading(constants: [Integer], count: Int) -> Integer {
   var sum = Integer.from_int(0)
-  for power, change in changes { sum = sum.add(term(change, power, count)) }
-  sum.abs()
+  for power, constant in constants { sum = sum.add(term(constant, power, count)) }
+  sum
 }
 
-fn Sensor.changes(self, keyed_in: [Text]) -> List<Integer> {
-  List.filled_by(@constants.size, power => exactly(keyed_in[power]).sub(exactly(@constants[power])))
+fn all_exactly(texts: [Text]) -> List<Integer> { texts.map(text => exactly(text)) }
+
+// Returns none if the instrument's reading isn't finite.
+fn Sensor.error_at(self, given: [Integer], kept: [Integer], count: Int) -> Integer? {
+  reading = if @arithmetic == "exact" {
+    exact_reading(kept, count)
+  } else {
+    try float_reading(kept, count, @arithmetic)
+  }
+
+  reading.sub(exact_reading(given, count)).abs()
+}
+
+// Returns the lowest count whose reading isn't finite.
+pub fn Sensor.overflow(self, keyed_in: [Text]) -> Int? {
+  (given, kept) = (all_exactly(@constants), all_exactly(keyed_in))
+  for count in @first..=@last {
+    if @error_at(given, kept, count) is none { return count }
+  }
+
+  none
 }
 
 // Returns the worst error, on the scale of `exactly`, and the lowest count that has it.
 pub fn Sensor.worst(self, keyed_in: [Text]) -> (Integer, Int) {
-  changes = @changes(keyed_in)
+  (given, kept) = (all_exactly(@constants), all_exactly(keyed_in))
   var worst = (Integer.from_int(0), @first)
   for count in @first..=@last {
-    error = error_at(changes, count)
+    error = @error_at(given, kept, count) else panic("a reading isn't finite")
     if error.compare(worst.0) > 0 { worst = (error, count) }
   }
 
   worst
 }
 
-// Rule 1.
+// Rules 1 and 8.
 pub fn Sensor.keeps_budget(self, keyed_in: [Text]) -> Bool {
-  changes = @changes(keyed_in)
+  (given, kept) = (all_exactly(@constants), all_exactly(keyed_in))
   budget = exactly(@budget)
 
   // Trying the last count first only saves time.
-  error_at(changes, @last).compare(budget) <= 0
-    and every count in @first..=@last { error_at(changes, count).compare(budget) <= 0 }
+  is_within(@error_at(given, kept, @last), budget)
+    and every count in @first..=@last { is_within(@error_at(given, kept, count), budget) }
+}
+
+fn is_within(error: Integer?, budget: Integer) -> Bool {
+  error is some(finite) and finite.compare(budget) <= 0
 }
 
 // Rule 3.

@@ -49,7 +49,7 @@ pub fn propose(
     every each in alternatives[power] {
       if each.digits() < number.digits() {
         any count in probes {
-          curve.error_at(given, result.with_item_at(power, each), count) > budget.value()
+          curve.error_at(given, result.with_item_at(power, each), count, :exact) > budget.value()
         }
       }
     }
@@ -69,8 +69,12 @@ pub fn propose(
     every option in 0..alternatives[power].size {
       if search.is_too_far(power, option) {
         any count in probes {
-          curve.error_at(given, chosen.with_item_at(power, alternatives[power][option]), count)
-            > budget.value()
+          curve.error_at(
+            given,
+            chosen.with_item_at(power, alternatives[power][option]),
+            count,
+            :exact,
+          ) > budget.value()
         }
       }
     }

@@ -20,13 +20,13 @@ pub spec fn keeps_rules(trimmed: Trimmed, given: [Number], counts: Counts, budge
   limit = exact.meaning(budget.value)
   trimmed.constants.size == given.size
     and is_within_budget(given, trimmed.constants, counts, limit)
-    and curve.is_worst(trimmed.worst, given, trimmed.constants, counts)
+    and curve.is_worst(trimmed.worst, given, trimmed.constants, counts, :exact)
     and keeps_terms(given, trimmed.constants, counts, limit)
 }
 
 // With all the trimmed constants in use, no reading moves by more than the budget.
 spec fn is_within_budget(given: [Number], kept: [Number], counts: Counts, budget: Int) -> Bool {
-  every count in counts.first..=counts.last { curve.error_at(given, kept, count) <= budget }
+  every count in counts.first..=counts.last { curve.error_at(given, kept, count, :exact) <= budget }
 }
 
 // A constant whose own term is above the budget at either end of the range never becomes 0.

@@ -104,13 +104,13 @@ proof fn too_far_breaks_budget(
   require 0 <= power < given.size and 0 <= option < alternatives[power].size
   claim if search.is_too_far(power, option) {
     any count in probes {
-      curve.error_at(given, chosen.with_item_at(power, alternatives[power][option]), count)
+      curve.error_at(given, chosen.with_item_at(power, alternatives[power][option]), count, :exact)
         > search.budget.value()
     }
   }
 
   prove every probe, count in probes {
-    curve.error_at(given, chosen.with_item_at(power, alternatives[power][option]), count)
+    curve.error_at(given, chosen.with_item_at(power, alternatives[power][option]), count, :exact)
       == (
         search.shifts[probe].value()
           - shift_of(search.options, power, search.picked[power], probe)

@@ -1,0 +1,137 @@
+// Compares an instrument that works in 32-bit floats with the given curve. Its rounding has no
+// pattern, so every count is visited, but a chord settles most of them without big numbers.
+
+import big { Integer }
+import parallel
+import ./chord { Chord }
+import ./curve { Counts, Worst }
+import ./exact
+import ./instrument { Arithmetic }
+import ./number { Number }
+import ./polynomial { evaluate, height }
+
+// The range is halved this many times. A curve's distance from its chords is then near 2^-32 of its
+// terms, which is well below a float's rounding. That affects the speed, and never the answer.
+const halvings = 16
+
+// The given curve over a range, ready for any number of comparisons.
+pub type Survey {
+  pub readonly given: List<Number>,
+  pub readonly counts: Counts,
+  pub readonly arithmetic: Arithmetic,
+  coefficients: List<Integer>,
+  chords: List<Chord>,
+}
+  claim @arithmetic is not :exact
+  claim every count: Int { height(@coefficients, count) == curve.reading(@given, count) }
+  claim cover(@chords, @counts) and every each in @chords { each.follows(@coefficients) }
+
+// The chords lie end to end, from the first count to the last.
+spec fn cover(chords: [Chord], counts: Counts) -> Bool {
+  chords.size > 0
+    and chords[0].counts.first == counts.first
+    and chords[chords.size - 1].counts.last == counts.last
+    and every at in 1..chords.size { chords[at].counts.first == chords[at - 1].counts.last + 1 }
+}
+
+pub fn Survey.new(
+  given: [Number],
+  counts: Counts,
+  arithmetic: Arithmetic,
+  depth: Size = halvings,
+) -> Survey {
+  require arithmetic is not :exact
+  claim identical(result.given, given) and result.counts == counts
+  claim result.arithmetic == arithmetic
+
+  coefficients = curve.coefficients(given)
+  chords = chords_of(coefficients, counts, depth)
+  Survey { given, counts, arithmetic, coefficients, chords }
+}
+
+fn chords_of(coefficients: [Integer], counts: Counts, depth: Size) -> List<Chord> {
+  claim cover(result, counts) and every each in result { each.follows(coefficients) }
+
+  if depth == 0 or counts.first == counts.last { return [Chord(coefficients, counts)] }
+  middle = Int(counts.first + (i128(counts.last) - counts.first) / 2)
+  chords_of(coefficients, Counts { ..counts, last: middle }, depth - 1)
+    + chords_of(coefficients, Counts { ..counts, first: middle + 1 }, depth - 1)
+}
+
+// How a range's readings stand against a limit.
+pub type Finding = within | above(Worst) | overflow(count: Int)
+
+pub spec fn Survey.bears_out(
+  self,
+  finding: Finding,
+  kept: [Number],
+  counts: Counts,
+  limit: Int,
+) -> Bool {
+  match finding {
+    :within => every count in counts.first..=counts.last {
+      curve.is_within_at(@given, kept, count, @arithmetic, limit)
+    }
+    :above(worst) =>
+      worst.error.value() > limit and curve.is_worst(worst, @given, kept, counts, @arithmetic)
+    :overflow(count) => curve.first_overflows_at(kept, count, counts, @arithmetic)
+  }
+}
+
+// Returns the worst error with these constants keyed in, or the lowest count that overflows.
+pub fn Survey.measure(self, kept: [Number]) -> Finding {
+  claim result is not :within and @bears_out(result, kept, @counts, -1)
+
+  // An error that's known to occur lets the chords pass over all that are smaller.
+  stored = kept.map(constant => instrument.store(constant))
+  var known = Integer.from_int(0)
+  for each in @chords {
+    error = @error_at(stored, each.counts.last) else break
+    if error.compare(known) > 0 { known = error }
+  }
+
+  @check(kept, known.sub_int(1))
+}
+
+// Compares every reading from these constants with the given curve.
+pub fn Survey.check(self, kept: [Number], limit: Integer) -> Finding {
+  claim @bears_out(result, kept, @counts, limit.value())
+
+  findings = parallel.map(@chords, each => @check_along(each, kept, limit))
+  var found = Finding.within
+  for finding in findings { found = join(found, finding) }
+
+  found
+}
+
+// Joins the findings for two neighboring ranges. A tie goes to the lower.
+fn join(take low: Finding, take high: Finding) -> Finding {
+  match (low, high) {
+    (:overflow(_), _) | (_, :within) => low
+    (:above(first), :above(second)) if second.error.compare(first.error) <= 0 => low
+    else => high
+  }
+}
+
+simd fn Survey.check_along(self, line: Chord, kept: [Number], limit: Integer) -> Finding {
+  claim if line.follows(@coefficients) { @bears_out(result, kept, line.counts, limit.value()) }
+
+  stored = kept.map(constant => instrument.store(constant))
+  var found = Finding.within, most = copy limit, room = line.room(limit)
+  for count in line.counts.first..=line.counts.last {
+    if line.is_near(F64(instrument.read(stored, count, @arithmetic)), count, room) { continue }
+
+    error = @error_at(stored, count) else return :overflow(count)
+    if error.compare(most) > 0 {
+      found = :above(Worst { error, count })
+      room = line.room(error)
+      most = error
+    }
+  }
+
+  found
+}
+
+fn Survey.error_at(self, stored: [F32], count: Int) -> Integer? {
+  exact.distance(F64(instrument.read(stored, count, @arithmetic)), evaluate(@coefficients, count))
+}
