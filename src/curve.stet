@@ -101,7 +101,7 @@ pub fn compare(given: [Number], trimmed: [Number], counts: Counts) -> Worst {
   find_peak(changes, counts, counts_per_part)
 }
 
-pub fn change(given: Number, trimmed: Number) -> Integer {
+fn change(given: Number, trimmed: Number) -> Integer {
   claim result.value() == exact.meaning(trimmed.value) - exact.meaning(given.value)
 
   exact.units(trimmed.value).sub(exact.units(given.value))

@@ -7,9 +7,16 @@ import big { Integer }
 import ./curve
 import ./exact
 import ./number { Number }
+import ./polynomial { evaluate }
 
-// One way to print a constant, and how far it moves the reading at each probe.
-data Option { digits: Size, shifts: List<Integer> }
+// One way to print a constant.
+data Option { number: Number, digits: Size, units: Integer }
+
+data Probe {
+  count: Int,
+  terms: List<List<Integer>>,  // for each power, what each of its options adds to the reading
+  shift: Integer,              // how far the options in use move the reading
+}
 
 data Pick { power: Size, option: Size }
 
@@ -17,18 +24,15 @@ data Pick { power: Size, option: Size }
 data Move { picks: List<Pick>, saving: Int, error: Integer }
 
 type Search {
+  given: List<Number>,
   options: List<List<Option>>,  // for each power
   picked: List<Size>,           // for each power, which of its options is in use
-  shifts: List<Integer>,        // for each probe, the sum of the shifts of the options in use
+  probes: List<Probe>,
   budget: Integer,
 }
-  claim @picked.size == @options.size
-  claim every power, option in @picked { option < @options[power].size }
-  claim every choices in @options {
-    every option in choices { option.shifts.size == @shifts.size }
-  }
-  claim every probe, shift in @shifts {
-    shift.value() == total_shift(@options, @picked, probe, @picked.size)
+  claim are_picks_of(@picked, @options)
+  claim every probe in @probes {
+    probe.has_terms_of(@options) and probe.has_shift_of(@given, chosen(@options, @picked))
   }
 
 // `alternatives` has a list for each given constant, which ends with a spelling of its very value.
@@ -55,78 +59,72 @@ pub fn propose(
     }
   }
 
-  options = List.filled_by(
-    given.size,
-    power => options_for(given[power], alternatives[power], power, probes),
-  )
-  var search = Search.new(options, probes.size, budget)
-
-  // Each move saves digits, or saves none and lowers the error, so this ends.
-  while (search.gentlest_cut() else search.best_trade()) is some(move) { search.apply(move) }
-
-  chosen = List.filled_by(alternatives.size, power => alternatives[power][search.picked[power]])
-  prove every power in 0..given.size {
-    every option in 0..alternatives[power].size {
-      if search.is_too_far(power, option) {
-        any count in probes {
-          curve.error_at(
-            given,
-            chosen.with_item_at(power, alternatives[power][option]),
-            count,
-            :exact,
-          ) > budget.value()
-        }
-      }
-    }
-  } by {
-    too_far_breaks_budget(search, given, alternatives, chosen, probes, power, option)
-  }
-
-  chosen
-}
-
-fn options_for(given: Number, spellings: [Number], power: Size, probes: [Int]) -> List<Option> {
-  claim are_options_for(result, given, spellings, power, probes)
-  claim every at, option in result { option.digits == spellings[at].digits() }
-
-  weights = probes.map(count => Integer.from_int(count).pow(power))
-  spellings.map(number => {
-    change = curve.change(given, number)
-    Option { digits: number.digits(), shifts: weights.map(weight => weight.mul(change)) }
-  })
+  var search = Search.new(given, alternatives, probes, budget)
+  while search.next_move() is some(move) { search.apply(move) }
+  search.constants()
 }
 
 // Starts with each constant's last option, which moves no reading.
-fn Search.new(take options: List<List<Option>>, probe_count: Size, take budget: Integer) -> Search {
-  proved require every choices in options {
-    every option in choices { option.shifts.size == probe_count }
-  }
+fn Search.new(
+  given: [Number],
+  alternatives: [List<Number>],
+  probes: [Int],
+  budget: Integer,
+) -> Search {
+  require alternatives.size == given.size
+  require every power, spellings in alternatives { spellings.last()?.value == given[power].value }
 
-  require options.all(
-    choices => choices.size > 0 and choices[choices.size - 1].shifts.all(shift => shift.is_zero())
-  )
-  claim result.options == old options
-    and result.budget == old budget
-    and result.shifts.size == probe_count
+  options = alternatives.map(spellings => spellings.map(number => {
+    Option { number, digits: number.digits(), units: exact.units(number.value) }
+  }))
 
   picked: List<Size> = options.map(choices => choices.size - 1)
-  Search { options, picked, shifts: List.filled(probe_count, Integer.from_int(0)), budget }
+  var search = Search { given, options, picked, probes: [], budget }
+  for count in probes { search.add_probe(count) }
+  search
+}
+
+fn Search.add_probe(edit self, count: Int) {
+  terms = List.filled_by(@options.size, power => {
+    weight = Integer.from_int(count).pow(power)
+    @options[power].map(option => weight.mul(option.units))
+  })
+
+  target = evaluate(curve.coefficients(@given), count)
+  shift = evaluate(curve.coefficients(@constants()), count).sub(target)
+  @probes.push(Probe { count, terms, shift })
 }
 
 fn Search.in_use(self, power: Size) -> read Option { @options[power][@picked[power]] }
 
+fn Search.constants(self) -> List<Number> {
+  List.filled_by(@options.size, power => @in_use(power).number)
+}
+
 fn Search.apply(edit self, move: Move) {
-  claim @options == old @options and @budget == old @budget and @shifts.size == (old @shifts).size
-
-  for pick in move.picks { @use(pick.power, pick.option) }
+  for pick in move.picks { @use(pick) }
 }
 
-fn Search.use(edit self, power: Size, option: Size) {
-  claim @options == old @options and @budget == old @budget and @shifts.size == (old @shifts).size
+fn Search.use(edit self, pick: Pick) {
+  spec kept = chosen(@options, @picked)
+  spec number = @options[pick.power][pick.option].number
+  prove every count: Int {
+    curve.reading(kept.with_item_at(pick.power, number), count) - curve.reading(kept, count)
+      == term(number, pick.power, count) - term(kept[pick.power], pick.power, count)
+  } by {
+    reading_with(kept, pick.power, number, count)
+  }
 
-  @shifts = plus(minus(@shifts, @in_use(power).shifts), @options[power][option].shifts)
-  @picked[power] = option
+  for edit probe in @probes { probe.shift = probe.shift.add(probe.change(@picked, pick)) }
+  @picked[pick.power] = pick.option
 }
+
+fn Probe.change(self, picked: [Size], pick: Pick) -> Integer {
+  @terms[pick.power][pick.option].sub(@terms[pick.power][picked[pick.power]])
+}
+
+// Each move saves digits, or saves none and lowers the error, so the moves run out.
+fn Search.next_move(self) -> Move? { @gentlest_cut() else @best_trade() }
 
 // Of all the ways to shorten one constant within the budget, returns the one that leaves the least
 // error. So the digits that matter least go first, and no constant uses up the others' share.
@@ -139,7 +137,6 @@ fn Search.gentlest_cut(self) -> Move? {
 
   var best: Move? = none
   for power, options in @options {
-    others = minus(@shifts, @in_use(power).shifts)
     for option, candidate in options {
       invariant if best is none {
         (every lower in 0..power {
@@ -150,9 +147,10 @@ fn Search.gentlest_cut(self) -> Move? {
       saving = @in_use(power).digits - candidate.digits
       if saving <= 0 { continue }
 
-      error = worst_within(others, candidate.shifts, best?.error else @budget) else continue
+      picks = [Pick { power, option }]
+      error = @worst_within(picks, best?.error else @budget) else continue
       if best is some(rival) and error == rival.error and saving <= rival.saving { continue }
-      best = Move { picks: [Pick { power, option }], saving, error }
+      best = Move { picks, saving, error }
     }
   }
 
@@ -162,8 +160,7 @@ fn Search.gentlest_cut(self) -> Move? {
 // Respells two constants at once, so that their errors may cancel, or one may take a digit back for
 // the other to lose two. Returns the trade that saves most digits, and then leaves the least error.
 fn Search.best_trade(self) -> Move? {
-  zeros = List.filled(@shifts.size, Integer.from_int(0))
-  error = worst_within(@shifts, zeros, @budget) else panic("every move keeps to the budget")
+  error = @worst_within([], @budget) else panic("every move keeps to the budget")
   var best = Move { picks: [], saving: 0, error }
   for high in 0..@options.size {
     for low in 0..high { @improve_by_trade(edit best, low, high) }
@@ -174,32 +171,24 @@ fn Search.best_trade(self) -> Move? {
 
 fn Search.improve_by_trade(self, edit best: Move, low: Size, high: Size) {
   digits = @in_use(low).digits + @in_use(high).digits
-  others = minus(minus(@shifts, @in_use(low).shifts), @in_use(high).shifts)
   for low_option, first in @options[low] {
-    with_first = plus(others, first.shifts)
     for high_option, second in @options[high] {
       saving = digits - first.digits - second.digits
       if saving < best.saving { continue }
 
-      error = worst_within(with_first, second.shifts, @budget) else continue
-      if saving == best.saving and error.compare(best.error) >= 0 { continue }
       picks = [Pick { power: low, option: low_option }, Pick { power: high, option: high_option }]
+      error = @worst_within(picks, @budget) else continue
+      if saving == best.saving and error.compare(best.error) >= 0 { continue }
       best = Move { picks, saving, error }
     }
   }
 }
 
-// Returns the worst error of two lists of shifts together, or none if it's above the limit.
-fn worst_within(first: [Integer], second: [Integer], limit: Integer) -> Integer? {
-  claim if result is none {
-    any probe in 0..min(first.size, second.size) {
-      (first[probe].value() + second[probe].value()).abs() > limit.value()
-    }
-  }
-
+// Returns the worst error that these picks would leave at a probe, or none if it's above the limit.
+fn Search.worst_within(self, picks: [Pick], limit: Integer) -> Integer? {
   var worst = Integer.from_int(0)
-  for probe, shift in first {
-    error = shift.add(second[probe]).abs()
+  for probe in @probes {
+    error = @error_after(picks, probe)
     if error.compare(limit) > 0 { return none }
     if error.compare(worst) > 0 { worst = error }
   }
@@ -207,18 +196,8 @@ fn worst_within(first: [Integer], second: [Integer], limit: Integer) -> Integer?
   worst
 }
 
-fn plus(first: [Integer], second: [Integer]) -> List<Integer> {
-  require first.size == second.size
-  claim result.size == first.size
-  claim every probe, sum in result { sum.value() == first[probe].value() + second[probe].value() }
-
-  List.filled_by(first.size, probe => first[probe].add(second[probe]))
-}
-
-fn minus(first: [Integer], second: [Integer]) -> List<Integer> {
-  require first.size == second.size
-  claim result.size == first.size
-  claim every probe, rest in result { rest.value() == first[probe].value() - second[probe].value() }
-
-  List.filled_by(first.size, probe => first[probe].sub(second[probe]))
+fn Search.error_after(self, picks: [Pick], probe: Probe) -> Integer {
+  var shift = probe.shift
+  for pick in picks { shift = shift.add(probe.change(@picked, pick)) }
+  shift.abs()
 }
