@@ -1,21 +1,24 @@
-// Chooses a spelling for each constant. It looks only at a few raw counts, the probes, so its
-// answer is a proposal that trim.stet still has to check over the whole range.
+// Chooses a spelling for each constant. It ranks its moves by looking at a few raw counts, the
+// probes, and its answer is a proposal that trim.stet still checks over the whole range.
 
 part proofs/search
 
 import big { Integer }
 import ./curve
 import ./exact
+import ./instrument { Arithmetic }
 import ./number { Number }
 import ./polynomial { evaluate }
+import ./survey { Survey }
 
 // One way to print a constant.
 data Option { number: Number, digits: Size, units: Integer }
 
 data Probe {
   count: Int,
+  target: Integer,             // the given curve's reading
   terms: List<List<Integer>>,  // for each power, what each of its options adds to the reading
-  shift: Integer,              // how far the options in use move the reading
+  shift: Integer,              // how far the options in use move the exact reading
 }
 
 data Pick { power: Size, option: Size }
@@ -25,6 +28,7 @@ data Move { picks: List<Pick>, saving: Int, error: Integer }
 
 type Search {
   given: List<Number>,
+  arithmetic: Arithmetic,
   options: List<List<Option>>,  // for each power
   picked: List<Size>,           // for each power, which of its options is in use
   probes: List<Probe>,
@@ -59,14 +63,52 @@ pub fn propose(
     }
   }
 
-  var search = Search.new(given, alternatives, probes, budget)
+  var search = Search.new(given, :exact, alternatives, probes, budget)
   while search.next_move() is some(move) { search.apply(move) }
   search.constants()
 }
 
-// Starts with each constant's last option, which moves no reading.
+// Rounding to floats can break the budget at one count in millions, and at another after the next
+// move. So each move is checked at every count before it's made, since starting again for each such
+// count could go through every combination of spellings. The given constants have to fit the
+// budget.
+pub fn propose_in_floats(
+  survey: Survey,
+  alternatives: [List<Number>],
+  probes: [Int],
+  budget: Integer,
+) -> List<Number> {
+  var search = Search.new(survey.given, survey.arithmetic, alternatives, probes, budget)
+  while search.next_move() is some(move) {
+    match search.breach(move, survey) {
+      some(count) => search.add_probe(count)
+      none => search.apply(move)
+    }
+  }
+
+  search.constants()
+}
+
+// Returns a count at which the move would break the budget.
+fn Search.breach(self, move: Move, survey: Survey) -> Int? {
+  if @stored_after(move.picks) == @stored_after([]) { return none }
+
+  var kept = @constants()
+  for pick in move.picks { kept[pick.power] = @options[pick.power][pick.option].number }
+  count = match survey.check(kept, @budget) {
+    :within => return none
+    :above(worst) => worst.count
+    :overflow(first) => first
+  }
+
+  if @probes.any(probe => probe.count == count) { panic("a move broke the budget at a probe") }
+  count
+}
+
+// Starts with each constant's last option, which has its given value.
 fn Search.new(
   given: [Number],
+  arithmetic: Arithmetic,
   alternatives: [List<Number>],
   probes: [Int],
   budget: Integer,
@@ -79,7 +121,7 @@ fn Search.new(
   }))
 
   picked: List<Size> = options.map(choices => choices.size - 1)
-  var search = Search { given, options, picked, probes: [], budget }
+  var search = Search { given, arithmetic, options, picked, probes: [], budget }
   for count in probes { search.add_probe(count) }
   search
 }
@@ -92,13 +134,22 @@ fn Search.add_probe(edit self, count: Int) {
 
   target = evaluate(curve.coefficients(@given), count)
   shift = evaluate(curve.coefficients(@constants()), count).sub(target)
-  @probes.push(Probe { count, terms, shift })
+  @probes.push(Probe { count, target, terms, shift })
 }
 
 fn Search.in_use(self, power: Size) -> read Option { @options[power][@picked[power]] }
 
 fn Search.constants(self) -> List<Number> {
   List.filled_by(@options.size, power => @in_use(power).number)
+}
+
+fn Search.stored_after(self, picks: [Pick]) -> List<F32> {
+  var stored = List.filled_by(@options.size, power => instrument.store(@in_use(power).number))
+  for pick in picks {
+    stored[pick.power] = instrument.store(@options[pick.power][pick.option].number)
+  }
+
+  stored
 }
 
 fn Search.apply(edit self, move: Move) {
@@ -188,7 +239,7 @@ fn Search.improve_by_trade(self, edit best: Move, low: Size, high: Size) {
 fn Search.worst_within(self, picks: [Pick], limit: Integer) -> Integer? {
   var worst = Integer.from_int(0)
   for probe in @probes {
-    error = @error_after(picks, probe)
+    error = try @error_after(picks, probe)
     if error.compare(limit) > 0 { return none }
     if error.compare(worst) > 0 { worst = error }
   }
@@ -196,7 +247,13 @@ fn Search.worst_within(self, picks: [Pick], limit: Integer) -> Integer? {
   worst
 }
 
-fn Search.error_after(self, picks: [Pick], probe: Probe) -> Integer {
+// Returns none if the reading wouldn't be finite.
+fn Search.error_after(self, picks: [Pick], probe: Probe) -> Integer? {
+  if @arithmetic is not :exact {
+    reading = instrument.read(@stored_after(picks), probe.count, @arithmetic)
+    return exact.distance(F64(reading), probe.target)
+  }
+
   var shift = probe.shift
   for pick in picks { shift = shift.add(probe.change(@picked, pick)) }
   shift.abs()

@@ -27,7 +27,13 @@ spec fn Probe.has_shift_of(self, given: [Number], kept: [Number]) -> Bool {
 spec fn Search.is_too_far(self, power: Int, number: Number) -> Bool {
   kept = chosen(@options, @picked)
   0 <= power < kept.size and any probe in @probes {
-    curve.error_at(@given, kept.with_item_at(power, number), probe.count, :exact) > @budget.value()
+    not curve.is_within_at(
+      @given,
+      kept.with_item_at(power, number),
+      probe.count,
+      @arithmetic,
+      @budget.value(),
+    )
   }
 }
 
