@@ -4,7 +4,7 @@
 import unicode
 import ./number { Flaw, Number }
 
-pub data Constant { name: Text, number: Number }
+pub data Constant { line: Int, name: Text, number: Number }
 
 pub type Refusal =
   | no_constants
@@ -74,9 +74,18 @@ pub spec fn are_constants_of(constants: [Constant], lines: [Str]) -> Bool {
   }
 }
 
+spec fn is_on_its_line(constant: Constant, lines: [Str]) -> Bool {
+  1 <= constant.line <= lines.size
+    and is_entry(lines[constant.line - 1])
+    and constant.name == name_in(lines[constant.line - 1])
+}
+
 pub fn parse(file: [u8]) -> List<Constant> fails Refusal {
   spec lines = file.utf8_lossy().trim_prefix("\u{feff}").lines()
   claim if succeeds { are_constants_of(result, lines) }
+  claim if succeeds {
+    every constant in result { is_on_its_line(constant, lines) }
+  }
 
   // The first bad name is the one that's reported, ahead of any value on its own line or below.
   claim if fails :bad_start(line, _, _) | :bad_end(line, _, _) {
@@ -156,6 +165,7 @@ pub fn parse(file: [u8]) -> List<Constant> fails Refusal {
   var constants = List<Constant>()
   for index, line in contents.trim_prefix("\u{feff}").lines() {
     invariant are_constants_of(constants, lines[..index])
+    invariant every constant in constants { is_on_its_line(constant, lines) }
     invariant every constant in constants { not hides_sign(constant.name) }
     invariant every constant in constants {
       any earlier in lines[..index] { is_entry(earlier) and constant.name == name_in(earlier) }
@@ -198,7 +208,7 @@ fn parse_line(line: Str, line_number: Int) -> Constant {
   refuse_bad_name(name, line_number)
 
   value = number.read(text) catch flaw { fail Refusal.bad_constant(line_number, name, text, flaw) }
-  Constant { name, number: value }
+  Constant { line: line_number, name, number: value }
 }
 
 // A mark at the start of a name, such as // or ;, was likely meant to begin a comment. One at its

@@ -109,10 +109,14 @@ test "each constant of a file is read once, at its own power" (entries: Entries)
   file = file_of(entries, values)
   constants = parse(each(file[..], file.trim_end(), "\u{feff}{file}# The end"))
   expect constants.size == entries.size
-  for power, Constant { name, number } in constants {
+  for power, Constant { name, number, .. } in constants {
     expect name == "c{power}"
     expect number.text == values[power] and number.value == entries[power].value()
   }
+}
+
+test "a constant knows its line, counting comments and blank lines" {
+  expect parse("# A probe\na = 1\n\r\n\nb = 2\nc = 3").map(constant => constant.line) == [2, 5, 6]
 }
 
 test "a stray character anywhere in any constant is refused by that name" (

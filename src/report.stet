@@ -61,7 +61,7 @@ fn rows_of(given: [Constant], kept: [Number]) -> List<List<Text>> {
   claim are_rows_of(result, given, kept)
 
   var rows: List<List<Text>> = [["constant", "term", "given", "digits", "trimmed", "digits"]]
-  for power, Constant { name, number } in given {
+  for power, Constant { name, number, .. } in given {
     short = kept[power]
     rows.push([name, term(power), number.text, "{number.digits()}", short.text, "{short.digits()}"])
   }
