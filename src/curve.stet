@@ -60,6 +60,17 @@ pub spec fn is_within_at(
   is_finite_at(kept, count, arithmetic) and error_at(given, kept, count, arithmetic) <= limit
 }
 
+// With all the kept constants in use, every reading is finite and within the budget.
+pub spec fn is_within_budget(
+  given: [Number],
+  kept: [Number],
+  counts: Counts,
+  budget: Int,
+  arithmetic: Arithmetic,
+) -> Bool {
+  every count in counts.first..=counts.last { is_within_at(given, kept, count, arithmetic, budget) }
+}
+
 // Every reading is finite, no raw count has a larger error than `worst` says, and its count is the
 // lowest with that error.
 pub spec fn is_worst(

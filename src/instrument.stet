@@ -10,6 +10,10 @@ pub table Arithmetic | label: Str {
 
 pub fn store(constant: Number) -> F32 { F32(constant.value) }
 
+pub fn stores_as_zero(constant: Number, arithmetic: Arithmetic) -> Bool {
+  if arithmetic is :exact { constant.value == 0.0 } else { store(constant) == 0.0 }
+}
+
 // Horner's rule, from the last constant down to the constant term, which comes first in the list.
 pub spec fn reading(stored: [F32], count: Int, arithmetic: Arithmetic) -> F32 {
   if stored.size == 0 { return 0.0 }

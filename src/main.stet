@@ -53,7 +53,7 @@ fn run(options: Options) {
 
   // What's reported is what trimming those constants gave, for that range and budget.
   claim before report.text(given, trimmed, counts, budget) {
-    any trim.trim(numbers, trim_counts, trim_budget) returned found {
+    any trim.trim(numbers, trim_counts, trim_budget, _) returned found {
       identical(found, trimmed)
         and identical(numbers, given.map(constant => constant.number))
         and trim_counts == counts
@@ -73,7 +73,10 @@ fn run(options: Options) {
   given = calibration.parse(file) catch refusal { fail Failure.refused(refusal.message()) }
   prove file.utf8_lossy().size <= Size.max_items()  // The first claim reads the file as text.
 
-  trimmed = trim.trim(given.map(constant => constant.number), counts, budget)
+  trimmed = trim.trim(given.map(constant => constant.number), counts, budget, :exact) catch _ {
+    panic("exact arithmetic refuses no curve")
+  }
+
   io.with_stdout(add => add(report.text(given, trimmed, counts, budget))) catch e {
     fail Failure.output_lost("the output is incomplete: {e.text()}")
   }

@@ -161,13 +161,35 @@ fn is_within(error: Integer?, budget: Integer) -> Bool {
   error is some(finite) and finite.compare(budget) <= 0
 }
 
+fn Sensor.matters(self, power: Size) -> Bool {
+  [@first, @last].any(count => {
+    term(exactly(@constants[power]), power, count).abs().compare(exactly(@budget)) > 0
+  })
+}
+
+// Whether the instrument stores this text as a finite number, which isn't 0 if its term matters.
+fn Sensor.can_store(self, power: Size, text: Str) -> Bool {
+  stored = if @arithmetic == "exact" { some(exactly(text)) } else { to_float32(exactly(text)) }
+  stored is some(finite) and not (finite.is_zero() and @matters(power))
+}
+
 // Rule 3.
 pub fn Sensor.keeps_terms(self, keyed_in: [Text]) -> Bool {
-  every power, given in @constants {
-    value(keyed_in[power]) != 0.0 or [@first, @last].all(count => {
-      term(exactly(given), power, count).abs().compare(exactly(@budget)) <= 0
-    })
+  every power in 0..@constants.size { @can_store(power, keyed_in[power]) }
+}
+
+pub type Refusal = unstorable(power: Int) | overflow(count: Int) | over_budget(Integer, Int)
+
+// Why there's no table, if there isn't one.
+pub fn Sensor.refusal(self) -> Refusal? {
+  if @arithmetic == "exact" { return none }
+  for power, given in @constants {
+    if not @can_store(power, given) { return :unstorable(power) }
   }
+
+  if @overflow(@constants) is some(count) { return :overflow(count) }
+  (error, count) = @worst(@constants)
+  if error.compare(exactly(@budget)) > 0 { :over_budget(error, count) } else { none }
 }
 
 // Rule 5. Lists each rounding of one constant that would save a digit and keep rules 1 and 3.

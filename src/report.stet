@@ -30,7 +30,13 @@ pub fn text(given: [Constant], trimmed: Trimmed, counts: Counts, budget: Number)
   require given.size == trimmed.constants.size
 
   // Nothing can be reported unless it keeps the rules, for this very range and budget.
-  proved require trim.keeps_rules(trimmed, given.map(constant => constant.number), counts, budget)
+  proved require trim.keeps_rules(
+    trimmed,
+    given.map(constant => constant.number),
+    counts,
+    budget,
+    :exact,
+  )
 
   // The text is the table of those constants, then that budget and range, and the worst error.
   claim any unicode.format_table(rows, _) returned table {

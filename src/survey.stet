@@ -69,18 +69,19 @@ pub spec fn Survey.bears_out(
   limit: Int,
 ) -> Bool {
   match finding {
-    :within => every count in counts.first..=counts.last {
-      curve.is_within_at(@given, kept, count, @arithmetic, limit)
-    }
+    :within => curve.is_within_budget(@given, kept, counts, limit, @arithmetic)
     :above(worst) =>
       worst.error.value() > limit and curve.is_worst(worst, @given, kept, counts, @arithmetic)
     :overflow(count) => curve.first_overflows_at(kept, count, counts, @arithmetic)
   }
 }
 
-// Returns the worst error with these constants keyed in, or the lowest count that overflows.
-pub fn Survey.measure(self, kept: [Number]) -> Finding {
-  claim result is not :within and @bears_out(result, kept, @counts, -1)
+pub data Overflow { count: Int }
+
+// Returns the worst error with these constants keyed in.
+pub fn Survey.measure(self, kept: [Number]) -> Worst fails Overflow {
+  claim if succeeds { curve.is_worst(result, @given, kept, @counts, @arithmetic) }
+  claim if fails Overflow { count } { curve.first_overflows_at(kept, count, @counts, @arithmetic) }
 
   // An error that's known to occur lets the chords pass over all that are smaller.
   stored = kept.map(constant => instrument.store(constant))
@@ -90,7 +91,11 @@ pub fn Survey.measure(self, kept: [Number]) -> Finding {
     if error.compare(known) > 0 { known = error }
   }
 
-  @check(kept, known.sub_int(1))
+  match @check(kept, known.sub_int(1)) {
+    :above(worst) => worst
+    :overflow(count) => fail Overflow { count }
+    :within => panic("the known error is above the limit")
+  }
 }
 
 // Compares every reading from these constants with the given curve.

@@ -5,14 +5,12 @@ import ./plain
 
 fn numbers(texts: Str) -> List<Number> { texts.words().map(text => number.read(text)) }
 
-fn untrimmed(given: Str, first: Int, last: Int) -> Finding {
+fn untrimmed(given: Str, first: Int, last: Int) -> Worst {
   Survey(numbers(given), Counts { first, last }, :float32, each(0, 2, halvings))
     .measure(numbers(given))
 }
 
-fn worst_at(error: F64, count: Int) -> Finding {
-  :above(Worst { error: exact.units(error), count })
-}
+fn worst_at(error: F64, count: Int) -> Worst { Worst { error: exact.units(error), count } }
 
 test "a tie goes to the lowest count" {
   expect untrimmed("0 1", -50, 50) == worst_at(0.0, -50)
@@ -20,14 +18,13 @@ test "a tie goes to the lowest count" {
 }
 
 test "a term that's far too small for a double to notice still breaks a tie" {
-  :above(worst) = untrimmed("0 1 1e-300", 16_777_200, 16_777_300) else panic("there's an error")
-  expect worst.count == 16_777_297
+  expect untrimmed("0 1 1e-300", 16_777_200, 16_777_300).count == 16_777_297
 }
 
 test "an overflow is found at its lowest count" {
-  expect untrimmed("0 1e36", 0, 4095) == :overflow(341)
-  expect untrimmed("0 1e36", -400, 400) == :overflow(-400)
-  expect untrimmed("0 1e39", 0, 9) == :overflow(0)
+  expect untrimmed("0 1e36", 0, 4095) fails Overflow { count: 341 }
+  expect untrimmed("0 1e36", -400, 400) fails Overflow { count: -400 }
+  expect untrimmed("0 1e39", 0, 9) fails Overflow { count: 0 }
 }
 
 test "a survey finds what the plain model does, however long its chords are" (seed: u64) {
@@ -43,13 +40,13 @@ test "a survey finds what the plain model does, however long its chords are" (se
   survey = Survey(numbers(sensor.constants.join(" ")), counts, kind, rng.below(10))
   kept = numbers(keyed_in.join(" "))
   if sensor.overflow(keyed_in) is some(count) {
-    expect survey.measure(kept) == :overflow(count)
+    expect survey.measure(kept) fails Overflow { count: found } and found == count
     expect survey.check(kept, exact.units(F64.max_value())) == :overflow(count)
     return
   }
 
   (error, count) = sensor.worst(keyed_in)
-  expect survey.measure(kept) == :above(Worst { error, count })
+  expect survey.measure(kept) == Worst { error, count }
   expect survey.check(kept, error.sub_int(1)) == :above(Worst { error, count })
   expect survey.check(kept, error) == :within
 }

@@ -1,11 +1,13 @@
 // Trims a curve's constants. The search proposes, and a comparison at every raw count decides.
 
 import big { Integer }
-import ./curve { Counts, Worst }
+import ./curve { Counts, Worst, is_within_budget }
 import ./exact
+import ./instrument { Arithmetic }
 import ./number { Number }
 import ./search
 import ./spelling
+import ./survey { Survey }
 
 // The search starts with probes at the ends of this many equal parts of the range. That affects how
 // often it has to try again, and never whether the budget holds.
@@ -13,61 +15,174 @@ const probe_spans = 32
 
 pub type Budget = Number where it.value >= 0.0
 
-pub data Trimmed { constants: List<Number>, worst: Worst }
+// `untrimmed` is the worst error with the given constants keyed in. Exact arithmetic has none.
+pub data Trimmed { constants: List<Number>, worst: Worst, untrimmed: Worst? }
 
-// Rules 1 to 3 of NOTES.md.
-pub spec fn keeps_rules(trimmed: Trimmed, given: [Number], counts: Counts, budget: Number) -> Bool {
+// Why an instrument that works in floats gets no table.
+pub type Refusal =
+  | too_large(power: Size)
+  | too_small(power: Size)
+  | overflow(count: Int)
+  | over_budget(untrimmed: Worst)
+
+// Rules 1 to 3, 8 and 9 of NOTES.md.
+pub spec fn keeps_rules(
+  trimmed: Trimmed,
+  given: [Number],
+  counts: Counts,
+  budget: Number,
+  arithmetic: Arithmetic,
+) -> Bool {
   limit = exact.meaning(budget.value)
   trimmed.constants.size == given.size
-    and is_within_budget(given, trimmed.constants, counts, limit)
-    and curve.is_worst(trimmed.worst, given, trimmed.constants, counts, :exact)
-    and keeps_terms(given, trimmed.constants, counts, limit)
+    and is_within_budget(given, trimmed.constants, counts, limit, arithmetic)
+    and curve.is_worst(trimmed.worst, given, trimmed.constants, counts, arithmetic)
+    and keeps_terms(given, trimmed.constants, counts, limit, arithmetic)
+    and match trimmed.untrimmed {
+      some(worst) =>
+        arithmetic is not :exact and curve.is_worst(worst, given, given, counts, arithmetic)
+      none => arithmetic is :exact
+    }
 }
 
-// With all the trimmed constants in use, no reading moves by more than the budget.
-spec fn is_within_budget(given: [Number], kept: [Number], counts: Counts, budget: Int) -> Bool {
-  every count in counts.first..=counts.last { curve.error_at(given, kept, count, :exact) <= budget }
-}
-
-// A constant whose own term is above the budget at either end of the range never becomes 0.
-spec fn keeps_terms(given: [Number], kept: [Number], counts: Counts, budget: Int) -> Bool {
+// A constant whose own term is above the budget at either end of the range is never stored as 0.
+spec fn keeps_terms(
+  given: [Number],
+  kept: [Number],
+  counts: Counts,
+  budget: Int,
+  arithmetic: Arithmetic,
+) -> Bool {
   kept.size == given.size and every power, constant in given {
-    if matters(constant, power, counts, budget) { kept[power].value != 0.0 }
+    if matters(constant, power, counts, budget) {
+      not instrument.stores_as_zero(kept[power], arithmetic)
+    }
   }
 }
 
-pub fn trim(given: [Number], counts: Counts, budget: Budget) -> Trimmed {
-  claim keeps_rules(result, given, counts, budget)
+spec fn fits_a_float(constant: Number, power: Int, counts: Counts, budget: Int) -> Bool {
+  stored = instrument.store(constant)
+  stored.is_finite() and not (stored == 0.0 and matters(constant, power, counts, budget))
+}
+
+spec fn all_fit_floats(given: [Number], counts: Counts, budget: Int) -> Bool {
+  every power, constant in given { fits_a_float(constant, power, counts, budget) }
+}
+
+// The refusal is true, and none that comes before it is.
+pub spec fn is_first_refusal(
+  refusal: Refusal,
+  given: [Number],
+  counts: Counts,
+  budget: Int,
+  arithmetic: Arithmetic,
+) -> Bool {
+  arithmetic is not :exact and match refusal {
+    :too_large(power) | :too_small(power) => power < given.size
+      and all_fit_floats(given[..power], counts, budget)
+      and not fits_a_float(given[power], power, counts, budget)
+    :overflow(count) => all_fit_floats(given, counts, budget)
+      and curve.first_overflows_at(given, count, counts, arithmetic)
+    :over_budget(worst) => all_fit_floats(given, counts, budget)
+      and curve.is_worst(worst, given, given, counts, arithmetic)
+      and worst.error.value() > budget
+  }
+}
+
+// Rule 10. With a budget that allows the untrimmed error, no refusal at all is left.
+pub proof fn enough_budget_is_accepted(
+  given: [Number],
+  counts: Counts,
+  arithmetic: Arithmetic,
+  untrimmed: Worst,
+  refused: Budget,
+  enough: Budget,
+  refusal: Refusal,
+) {
+  require is_first_refusal(
+    :over_budget(untrimmed),
+    given,
+    counts,
+    exact.meaning(refused.value),
+    arithmetic,
+  )
+  require untrimmed.error.value() <= exact.meaning(enough.value)
+  claim not is_first_refusal(refusal, given, counts, exact.meaning(enough.value), arithmetic)
+}
+
+pub fn trim(given: [Number], counts: Counts, budget: Budget, arithmetic: Arithmetic) -> Trimmed
+    fails Refusal {
+  spec allowed = exact.meaning(budget.value)
+  claim if succeeds { keeps_rules(result, given, counts, budget, arithmetic) }
+  claim if fails refusal {
+    is_first_refusal(refusal, given, counts, allowed, arithmetic)
+  }
 
   // No constant gets longer to key in.
-  claim every power, constant in given { result.constants[power].text.size <= constant.text.size }
+  claim if succeeds {
+    every power, constant in given { result.constants[power].text.size <= constant.text.size }
+  }
 
   // Of each constant's spellings, any that has fewer digits would break rule 1 or 3.
-  claim every power, constant in given {
-    any spelling.alternatives(asked) returned spellings {
-      identical(asked, constant) and every each in spellings {
-        if each.digits() < result.constants[power].digits() {
-          shorter = result.constants.with_item_at(power, each)
-          not is_within_budget(given, shorter, counts, exact.meaning(budget.value))
-            or not keeps_terms(given, shorter, counts, exact.meaning(budget.value))
+  claim if succeeds {
+    every power, constant in given {
+      any spelling.alternatives(asked) returned spellings {
+        identical(asked, constant) and every each in spellings {
+          if each.digits() < result.constants[power].digits() {
+            shorter = result.constants.with_item_at(power, each)
+            not is_within_budget(given, shorter, counts, allowed, arithmetic)
+              or not keeps_terms(given, shorter, counts, allowed, arithmetic)
+          }
         }
       }
     }
   }
 
   limit = exact.units(budget.value)
-  alternatives = allowed_spellings(given, counts, limit)
+  alternatives = allowed_spellings(given, counts, limit, arithmetic)
+  if arithmetic is :exact { return trim_exactly(given, alternatives, counts, limit) }
+
+  refuse_unstorable(given, counts, limit)
+  trim_in_floats(Survey(given, counts, arithmetic), alternatives, limit)
+}
+
+fn trim_exactly(
+  given: [Number],
+  alternatives: [List<Number>],
+  counts: Counts,
+  limit: Integer,
+) -> Trimmed {
   var probes = first_probes(counts)
   loop {
     invariant every count in probes { counts.first <= count <= counts.last }
 
     constants = search.propose(given, alternatives, probes, limit)
     worst = curve.compare(given, constants, counts)
-    if worst.error.compare(limit) <= 0 { return Trimmed { constants, worst } }
+    if worst.error.compare(limit) <= 0 { return Trimmed { constants, worst, untrimmed: none } }
 
     // No later proposal can break the budget at this count, so the loop ends.
     if probes.has(worst.count) { panic("the search broke the budget at a probe") }
     probes.push(worst.count)
+  }
+}
+
+fn trim_in_floats(survey: Survey, alternatives: [List<Number>], limit: Integer) -> Trimmed {
+  untrimmed = survey.measure(survey.given) catch overflow { fail Refusal.overflow(overflow.count) }
+  if untrimmed.error.compare(limit) > 0 { fail Refusal.over_budget(untrimmed) }
+
+  constants = search.propose_in_floats(survey, alternatives, first_probes(survey.counts), limit)
+  worst = survey.measure(constants) catch _ { panic("the search let a reading overflow") }
+  if worst.error.compare(limit) > 0 { panic("the search broke the budget") }
+  Trimmed { constants, worst, untrimmed }
+}
+
+fn refuse_unstorable(given: [Number], counts: Counts, limit: Integer) {
+  for power, constant in given {
+    stored = instrument.store(constant)
+    if not stored.is_finite() { fail Refusal.too_large(power) }
+    if stored == 0.0 and not may_drop(constant, power, counts, limit) {
+      fail Refusal.too_small(power)
+    }
   }
 }
 
@@ -82,7 +197,12 @@ spec fn term_size(constant: Number, power: Int, count: Int) -> Int {
 
 // Lists each constant's spellings. A term that matters is kept, even where another constant's
 // rounding could hide its loss.
-fn allowed_spellings(given: [Number], counts: Counts, limit: Integer) -> List<List<Number>> {
+fn allowed_spellings(
+  given: [Number],
+  counts: Counts,
+  limit: Integer,
+  arithmetic: Arithmetic,
+) -> List<List<Number>> {
   claim result.size == given.size
   claim every power, constant in given {
     every each in result[power] { each.text.size <= constant.text.size }
@@ -90,7 +210,7 @@ fn allowed_spellings(given: [Number], counts: Counts, limit: Integer) -> List<Li
 
   claim every power, constant in given {
     if matters(constant, power, counts, limit.value()) {
-      every each in result[power] { each.value != 0.0 }
+      every each in result[power] { not instrument.stores_as_zero(each, arithmetic) }
     }
   }
 
@@ -98,18 +218,24 @@ fn allowed_spellings(given: [Number], counts: Counts, limit: Integer) -> List<Li
   claim every power, constant in given {
     any spelling.alternatives(asked) returned spellings {
       identical(asked, constant) and every each in spellings {
-        (each.value == 0.0 and matters(constant, power, counts, limit.value()))
+        (instrument.stores_as_zero(each, arithmetic)
+            and matters(constant, power, counts, limit.value()))
           or any allowed in result[power] { identical(allowed, each) }
       }
     }
   }
 
   List.filled_by(given.size, power => {
-    constant = given[power]
-    may_drop = is_within(constant, power, counts.first, limit)
-      and is_within(constant, power, counts.last, limit)
-    spelling.alternatives(constant).filter(each => may_drop or each.value != 0.0)
+    is_optional = may_drop(given[power], power, counts, limit)
+    spelling.alternatives(given[power])
+      .filter(each => is_optional or not instrument.stores_as_zero(each, arithmetic))
   })
+}
+
+fn may_drop(constant: Number, power: Size, counts: Counts, limit: Integer) -> Bool {
+  claim result == not matters(constant, power, counts, limit.value())
+
+  is_within(constant, power, counts.first, limit) and is_within(constant, power, counts.last, limit)
 }
 
 fn is_within(constant: Number, power: Size, count: Int, limit: Integer) -> Bool {

@@ -5,8 +5,14 @@ import ./plain { Sensor }
 
 fn numbers(texts: Str) -> List<Number> { texts.words().map(text => number.read(text)) }
 
-fn trimmed(given: Str, first: Int, last: Int, budget: Str) -> Text {
-  result = trim(numbers(given), Counts { first, last }, number.read(budget))
+fn trimmed(
+  given: Str,
+  first: Int,
+  last: Int,
+  budget: Str,
+  arithmetic: Arithmetic = :exact,
+) -> Text {
+  result = trim(numbers(given), Counts { first, last }, number.read(budget), arithmetic)
   result.constants.map(constant => constant.text).join(" ")
 }
 
@@ -99,7 +105,7 @@ test "the budget holds, and no constant could be shorter" (
   given = drawn_curve(drawn)
   counts = Counts { first, last: Int(first) + width }
   budget = number.read("{hundredths}e-2")
-  result = trim(given, counts, budget)
+  result = trim(given, counts, budget, :exact)
   expect plain_worst(given, result.constants, counts) <= budget.value + 1e-9
 
   for power, kept in result.constants {
@@ -122,7 +128,7 @@ test "two constants get the fewest digits of any pair of spellings" (
   given = drawn_curve(drawn)
   counts = Counts { first, last: Int(first) + width }
   budget = number.read("{hundredths}e-2")
-  kept = trim(given, counts, budget).constants.sum(constant => constant.digits())
+  kept = trim(given, counts, budget, :exact).constants.sum(constant => constant.digits())
 
   for offset in plain_choices(given[0], 0, counts, budget) {
     for gain in plain_choices(given[1], 1, counts, budget) {
@@ -133,9 +139,26 @@ test "two constants get the fewest digits of any pair of spellings" (
 }
 
 fn expect_rules(sensor: Sensor) {
-  kept = trimmed(sensor.constants.join(" "), sensor.first, sensor.last, sensor.budget)
-    .words()
-    .map(text => "{text}")
+  kind = Arithmetic.all.first_where(kind => kind.label == sensor.arithmetic) else panic("a kind")
+  constants = numbers(sensor.constants.join(" "))
+  budget: Budget = number.read(sensor.budget)
+  result = trim(
+    constants,
+    Counts { first: sensor.first, last: sensor.last },
+    budget,
+    kind,
+  ) catch e {
+    expect sensor.refusal() == match e {
+      :too_large(power) | :too_small(power) => plain.Refusal.unstorable(power)
+      :overflow(count) => :overflow(count)
+      :over_budget(worst) => :over_budget(worst.error, worst.count)
+    }
+
+    return
+  }
+
+  kept = result.constants.map(constant => constant.text)
+  expect sensor.refusal() is none
   expect sensor.keeps_budget(kept) and sensor.keeps_terms(kept)
   expect sensor.missed_cuts(kept) == []
   expect every power, given in sensor.constants { kept[power].size <= given.size }
@@ -144,6 +167,18 @@ fn expect_rules(sensor: Sensor) {
 test "constants of real length keep the budget, and none could be shorter" (seed: u64) {
   var rng = random.new(seed)
   expect_rules(inherited.sensor(edit rng))
+}
+
+test "in floats, a sensor keeps the same rules or gets its first refusal" (seed: u64) {
+  var rng = random.new(seed)
+  expect_rules(inherited.float_sensor(edit rng))
+}
+
+// 7.1e-46 and 8e-46 are both stored as the smallest float, and 7e-46 as 0. The offset swallows
+// these terms either way, so only rule 3 tells them apart.
+test "a coefficient that matters is never given a spelling that's stored as 0" {
+  expect trimmed("1 -7.1e-46 7.1e-46", 1, 1, "0", :float32) == "1 -8e-46 8e-46"
+  expect trimmed("1 -7.1e-46 7.1e-46", 1, 1, "1e-45", :float32) == "1 0 0"
 }
 
 test "the rules hold at the limits of a double and of a count" {
@@ -159,5 +194,6 @@ test "the rules hold at the limits of a double and of a count" {
     first,
     last: first + 2,
     budget,
+    arithmetic: each("exact", "float32", "float32-fused"),
   })
 }
