@@ -6,6 +6,10 @@ import ./number { Flaw, Number }
 
 pub data Constant { line: Int, name: Text, number: Number }
 
+pub fn Constant.message(self, fault: Str) -> Text {
+  "line {@line}: constant {@name} = \"{@number.text}\" {fault}"
+}
+
 pub type Refusal =
   | no_constants
   | no_name(line: Int)

@@ -8,6 +8,14 @@ pub table Arithmetic | label: Str {
   float32_fused      | "float32-fused"
 }
 
+// Left to itself, the command line would also take float32_fused.
+pub Arithmetic is Shown, FromText {
+  misfit = "must be exact, float32 or float32-fused"
+
+  fn text(self) -> Text { @label }
+  fn read(text: Str) -> Arithmetic? { Arithmetic.all.first_where(kind => kind.label == text) }
+}
+
 pub fn store(constant: Number) -> F32 { F32(constant.value) }
 
 pub fn stores_as_zero(constant: Number, arithmetic: Arithmetic) -> Bool {

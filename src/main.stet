@@ -1,30 +1,49 @@
-// trimcal FILE --from COUNT --to COUNT --budget ERROR
+// trimcal FILE --from COUNT --to COUNT --budget ERROR [--arithmetic KIND]
 //
 // Reads a sensor's calibration constants, trims them and prints the table.
 import cli
 import io
 import system
-import ./calibration
+import ./calibration { Constant }
 import ./curve { Counts }
+import ./instrument { Arithmetic }
+import ./needed
 import ./number
 import ./report
 import ./trim { Budget }
+
+const max_float_counts = 16_777_216
 
 // Trims a sensor's calibration constants to as few digits as an error budget allows. FILE, or - for
 // standard input, has a line NAME = VALUE for each power of the raw count, constant term first.
 data Options {
   file: cli.FileOrDash,
-  from: Int,     // the lowest raw count
-  to: Int,       // the highest raw count
+  from: Int,  // the lowest raw count
+  to: Int,  // the highest raw count
   budget: Text,  // the most that any reading may move, in the reading's own units
+  arithmetic: Arithmetic = :exact,  // the instrument's own: exact, float32 or float32-fused
 } where from <= to, "--from is above --to"
 
 Options is cli.Cli {
-  file as "FILE", from as "--from COUNT", to as "--to COUNT", budget as "--budget ERROR"
+  file as "FILE",
+  from as "--from COUNT",
+  to as "--to COUNT",
+  budget as "--budget ERROR",
+  arithmetic as "--arithmetic KIND"
 }
 
 // Each case holds the message for the user.
-type Failure = refused(Text) | cannot_start(Text) | output_lost(Text)
+type Failure = refused(Text) | cannot_start(Text) | output_lost(Text) | out_of_reach(Text)
+
+fn read_counts(options: Options) -> Counts {
+  if options.arithmetic is not :exact and i128(options.to) - options.from >= max_float_counts {
+    fail Failure.cannot_start(
+      "--arithmetic {options.arithmetic.label} takes a range of at most {max_float_counts} counts"
+    )
+  }
+
+  Counts { first: options.from, last: options.to }
+}
 
 fn read_budget(text: Str) -> Budget {
   value = number.read(text) catch flaw {
@@ -34,38 +53,58 @@ fn read_budget(text: Str) -> Budget {
   Budget.of(value) else fail Failure.cannot_start("--budget \"{text}\" is negative")
 }
 
+fn explain(refusal: trim.Refusal, given: [Constant]) -> Failure {
+  match refusal {
+    :too_large(power) => :refused(given[power].message("is too large for a 32-bit float"))
+    :too_small(power) => :refused(given[power].message("matters, but is 0 as a 32-bit float"))
+    :overflow(count) => :out_of_reach("even untrimmed, the curve overflows at raw count {count}")
+    :over_budget(worst) => {
+      amount = match needed.budget(worst.error) {
+        some(least) => "of {least.text}"
+        none => "above {needed.largest.text()}"
+      }
+
+      :out_of_reach("even untrimmed, the curve needs a budget {amount} at raw count {worst.count}")
+    }
+  }
+}
+
 // Only `run` and --help print anything.
 claim never uses Stdout except [run, cli.read, cli.report]
 
 fn run(options: Options) {
-  // All that's printed is one report, for the file that was read and the user's range and budget.
+  // All that's printed is one report, for the file that was read and the user's own options.
   claim if succeeds {
-    any report.text(given, _, counts, budget) returned text {
+    any report.text(given, _, counts, budget, arithmetic) returned text {
       io.printed() == text.bytes
         and counts.first == options.from
         and counts.last == options.to
         and budget.text == options.budget
+        and arithmetic == options.arithmetic
         and any io.Reader.read_all(_, _) returned file {
           calibration.are_constants_of(given, file.utf8_lossy().trim_prefix("\u{feff}").lines())
         }
     }
   }
 
-  // What's reported is what trimming those constants gave, for that range and budget.
-  claim before report.text(given, trimmed, counts, budget) {
-    any trim.trim(numbers, trim_counts, trim_budget, _) returned found {
+  // What's reported is what trimming those constants gave, for those options.
+  claim before report.text(given, trimmed, counts, budget, arithmetic) {
+    any trim.trim(numbers, trim_counts, trim_budget, trim_arithmetic) returned found {
       identical(found, trimmed)
         and identical(numbers, given.map(constant => constant.number))
         and trim_counts == counts
         and identical(trim_budget, budget)
+        and trim_arithmetic == arithmetic
     }
   }
 
   // If the constants are refused, so is the run, and there's no table.
   claim if calibration.parse failed _ { fails :refused(_) and io.printed() == [] }
+  claim if trim.trim failed _ { fails and io.printed() == [] }
 
+  arithmetic = options.arithmetic
+  counts = read_counts(options)
   budget = read_budget(options.budget)
-  counts = Counts { first: options.from, last: options.to }
   file = io.reader_or_stdin(options.file.path()).read_all() catch e {
     fail Failure.cannot_start("{e}")
   }
@@ -73,11 +112,11 @@ fn run(options: Options) {
   given = calibration.parse(file) catch refusal { fail Failure.refused(refusal.message()) }
   prove file.utf8_lossy().size <= Size.max_items()  // The first claim reads the file as text.
 
-  trimmed = trim.trim(given.map(constant => constant.number), counts, budget, :exact) catch _ {
-    panic("exact arithmetic refuses no curve")
+  trimmed = trim.trim(given.map(constant => constant.number), counts, budget, arithmetic) catch e {
+    fail explain(e, given)
   }
 
-  io.with_stdout(add => add(report.text(given, trimmed, counts, budget))) catch e {
+  io.with_stdout(add => add(report.text(given, trimmed, counts, budget, arithmetic))) catch e {
     fail Failure.output_lost("the output is incomplete: {e.text()}")
   }
 }
@@ -88,12 +127,15 @@ fn report_error(exit_code: u8, message: Str) -> u8 {
 }
 
 fn main() -> u8 {
-  // A good command line gets one run, with its own range and budget.
+  // A good command line gets one run, with its own range, budget and arithmetic.
   claim run.calls.size <= 1
   claim after cli.read<Options>(_, _, _, _, _) returned _ { run called }
   claim before run(options) {
     any cli.read<Options>(_, _, _, _, _) returned given {
-      options.from == given.from and options.to == given.to and options.budget == given.budget
+      options.from == given.from
+        and options.to == given.to
+        and options.budget == given.budget
+        and options.arithmetic == given.arithmetic
     }
   }
 
@@ -106,6 +148,7 @@ fn main() -> u8 {
       :refused(message) => report_error(1, message)
       :cannot_start(message) => report_error(2, message)
       :output_lost(message) => report_error(3, message)
+      :out_of_reach(message) => report_error(4, message)
     }
   }
 

@@ -2,8 +2,9 @@
 
 import unicode
 import ./calibration { Constant }
-import ./curve { Counts }
+import ./curve { Counts, Worst }
 import ./exact
+import ./instrument { Arithmetic }
 import ./number { Number }
 import ./spelling { Scaled }
 import ./trim { Trimmed }
@@ -26,40 +27,71 @@ spec fn are_rows_of(rows: [List<Text>], given: [Constant], kept: [Number]) -> Bo
     }
 }
 
-pub fn text(given: [Constant], trimmed: Trimmed, counts: Counts, budget: Number) -> Text {
+pub fn text(
+  given: [Constant],
+  trimmed: Trimmed,
+  counts: Counts,
+  budget: Number,
+  arithmetic: Arithmetic,
+) -> Text {
   require given.size == trimmed.constants.size
 
-  // Nothing can be reported unless it keeps the rules, for this very range and budget.
+  // Nothing can be reported unless it keeps the rules, for this very range, budget and arithmetic.
   proved require trim.keeps_rules(
     trimmed,
     given.map(constant => constant.number),
     counts,
     budget,
-    :exact,
+    arithmetic,
   )
 
   // The text is the table of those constants, then that budget and range, and the worst error.
   claim any unicode.format_table(rows, _) returned table {
-    are_rows_of(rows, given, trimmed.constants) and any error_text(error, _) returned shown {
-      identical(exact.nearest_float(trimmed.worst.error), some(error))
-        and result.bytes
-          == table.bytes
-            + "\n{digits_line(given, trimmed.constants)}\n".bytes
-            + "Budget:       {budget.text} at every raw count ".bytes
-            + "from {counts.first} to {counts.last}\n".bytes
-            + "Worst error:  {shown} at raw count {trimmed.worst.count}\n".bytes
-    }
+    are_rows_of(rows, given, trimmed.constants)
+      and result.bytes
+        == table.bytes
+          + "\n{digits_line(given, trimmed.constants)}\n".bytes
+          + "Budget:       {budget.text} at every raw count ".bytes
+          + "from {counts.first} to {counts.last}\n".bytes
+          + error_lines(trimmed, budget, arithmetic).bytes
   }
 
   rows = rows_of(given, trimmed.constants)
-  error = exact.nearest_float(trimmed.worst.error) else panic("the error is within a finite budget")
   """
     {unicode.format_table(rows, [:left, :left, :left, :right, :left, :right])}
     {digits_line(given, trimmed.constants)}
     Budget:       {budget.text} at every raw count from {counts.first} to {counts.last}
-    Worst error:  {error_text(error, budget.value)} at raw count {trimmed.worst.count}
-
+    {error_lines(trimmed, budget, arithmetic)}
     """
+}
+
+fn error_lines(trimmed: Trimmed, budget: Number, arithmetic: Arithmetic) -> Text {
+  // Each error stands by its own label.
+  spec first = "Worst error:  {worst_text(trimmed.worst, budget)}\n".bytes
+  claim result.bytes == match trimmed.untrimmed {
+    some(untrimmed) => first
+      + "Arithmetic:   {arithmetic.label}\n".bytes
+      + "Untrimmed:    {worst_text(untrimmed, budget)}\n".bytes
+    none => first
+  }
+
+  var lines = "Worst error:  {worst_text(trimmed.worst, budget)}\n"
+  if trimmed.untrimmed is some(untrimmed) {
+    lines.add("Arithmetic:   {arithmetic.label}\n")
+    lines.add("Untrimmed:    {worst_text(untrimmed, budget)}\n")
+  }
+
+  lines
+}
+
+fn worst_text(worst: Worst, budget: Number) -> Text {
+  claim any error_text(error, _) returned shown {
+    identical(exact.nearest_float(worst.error), some(error))
+      and result == "{shown} at raw count {worst.count}"
+  }
+
+  error = exact.nearest_float(worst.error) else panic("the error is within a finite budget")
+  "{error_text(error, budget.value)} at raw count {worst.count}"
 }
 
 fn rows_of(given: [Constant], kept: [Number]) -> List<List<Text>> {

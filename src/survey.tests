@@ -35,7 +35,7 @@ test "a survey finds what the plain model does, however long its chords are" (se
     if rng.chance(0.7) { text } else { roundings[rng.below(roundings.size)] }
   })
 
-  kind = Arithmetic.all.first_where(kind => kind.label == sensor.arithmetic) else panic("a kind")
+  kind = Arithmetic.read(sensor.arithmetic) else panic("a kind")
   counts = Counts { first: sensor.first, last: sensor.last }
   survey = Survey(numbers(sensor.constants.join(" ")), counts, kind, rng.below(10))
   kept = numbers(keyed_in.join(" "))

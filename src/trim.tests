@@ -139,7 +139,7 @@ test "two constants get the fewest digits of any pair of spellings" (
 }
 
 fn expect_rules(sensor: Sensor) {
-  kind = Arithmetic.all.first_where(kind => kind.label == sensor.arithmetic) else panic("a kind")
+  kind = Arithmetic.read(sensor.arithmetic) else panic("a kind")
   constants = numbers(sensor.constants.join(" "))
   budget: Budget = number.read(sensor.budget)
   result = trim(
