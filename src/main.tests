@@ -295,6 +295,7 @@ fn file_of(sensor: Sensor) -> Text {
 
 fn arguments_of(sensor: Sensor) -> Text {
   "- --from {sensor.first} --to {sensor.last} --budget {sensor.budget}"
+    + if sensor.arithmetic == "exact" { "" } else { " --arithmetic {sensor.arithmetic}" }
 }
 
 // Checks each row of the table, and returns the constants that a user would key in.
@@ -325,30 +326,69 @@ fn is_shown_as(error: Integer, shown: Str) -> Bool {
   distance.mul_int(200_000).compare(error.add(error.mul_int(200_000).shr(50))) <= 0
 }
 
+fn run_on(sensor: Sensor) -> CommandResult {
+  run_command(arguments_of(sensor), input: file_of(sensor))
+}
+
+// Checks the error that a line shows, and returns what the line should have after its label.
+fn worst_text(line: Str, sensor: Sensor, keyed_in: [Text]) -> Text {
+  (error, count) = sensor.worst(keyed_in)
+  shown = line["Worst error:  ".size..].cut(' ').0
+  expect is_shown_as(error, shown) and plain.value(shown) <= plain.value(sensor.budget)
+  "{shown} at raw count {count}"
+}
+
+fn expect_table(sensor: Sensor) {
+  result = run_on(sensor)
+  expect result.exit_code == 0 and result.stderr == ""
+  (rows, some(summary)) = result.stdout.cut_text("\n\n") else panic("there's no summary")
+
+  keyed_in = read_table(rows.lines(), sensor)
+  expect sensor.keeps_budget(keyed_in) and sensor.keeps_terms(keyed_in)
+  expect sensor.missed_cuts(keyed_in) == []
+
+  digits_given = sensor.constants.sum(text => plain.digits(text))
+  digits_kept = keyed_in.sum(text => plain.digits(text))
+  var expected = """
+    Digits:       {digits_given} given, {digits_kept} kept
+    Budget:       {sensor.budget} at every raw count from {sensor.first} to {sensor.last}
+    Worst error:  {worst_text(summary.lines()[2], sensor, keyed_in)}
+
+    """
+  if sensor.arithmetic != "exact" {
+    expected.add("Arithmetic:   {sensor.arithmetic}\n")
+    expected.add("Untrimmed:    {worst_text(summary.lines()[4], sensor, sensor.constants)}\n")
+  }
+
+  expect summary == expected
+}
+
 test "what's printed keeps every rule" (seed: u64) with scenarios {
   var rng = random.new(seed)
   sensor = drawn.sensor(edit rng)
+  with_tool(() => expect_table(sensor))
+}
+
+test "in floats, there's a table or the first refusal, and a needed budget works" (seed: u64)
+    with scenarios {
+  var rng = random.new(seed)
+  sensor = drawn.float_sensor(edit rng)
   with_tool(() => {
-    result = run_command(arguments_of(sensor), input: file_of(sensor))
-    expect result.exit_code == 0 and result.stderr == ""
-    (rows, some(summary)) = result.stdout.cut_text("\n\n") else panic("there's no summary")
-
-    keyed_in = read_table(rows.lines(), sensor)
-    expect sensor.keeps_budget(keyed_in) and sensor.keeps_terms(keyed_in)
-    expect sensor.missed_cuts(keyed_in) == []
-
-    (error, count) = sensor.worst(keyed_in)
-    shown = summary.lines()[2].words().list()[2]
-    expect is_shown_as(error, shown) and plain.value(shown) <= plain.value(sensor.budget)
-
-    digits_given = sensor.constants.sum(text => plain.digits(text))
-    digits_kept = keyed_in.sum(text => plain.digits(text))
-    expect summary == """
-      Digits:       {digits_given} given, {digits_kept} kept
-      Budget:       {sensor.budget} at every raw count from {sensor.first} to {sensor.last}
-      Worst error:  {shown} at raw count {count}
-
-      """
+    refusal = sensor.refusal() else return expect_table(sensor)
+    result = run_on(sensor)
+    match refusal {
+      :unstorable(power) => {
+        expect result.exit_code == 1 and result.stdout == ""
+        expect result.stderr.starts_with("trimcal: line {power + 2}: constant c{power} = ")
+      }
+      :overflow(count) => expect result == out_of_reach("overflows at raw count {count}")
+      :over_budget(_, count) => {
+        budget = (result.stderr.cut_text("a budget of ").1 else panic("no budget")).cut(' ').0
+        expect result == out_of_reach("needs a budget of {budget} at raw count {count}")
+        expect plain.digits(budget) <= 6
+        expect_table(Sensor { ..sensor, budget })
+      }
+    }
   })
 }
 
