@@ -38,13 +38,17 @@ pub fn Chord.new(coefficients: [Integer], counts: Counts) -> Chord {
 
   // Cutting the start and the slope down to whole ticks loses less than a tick for each count.
   lost = Integer.from_int(last).sub_int(first).add_int(1).shl(scale)
-  Chord {
-    counts,
-    scale,
-    start: evaluate(coefficients, first).shr(scale).to_int() else panic("the scale fits the curve"),
-    slope: slope.shr(scale).to_int() else panic("the scale fits the curve's rise"),
-    slack: sag.add(lost),
+  start = evaluate(coefficients, first).shr(scale).to_int() else panic("the scale fits the curve")
+  rise = slope.shr(scale).to_int() else panic("the scale fits the curve's slope")
+  spec tick = big.power(2, scale)
+  prove every count in first..=last {
+    (height(coefficients, count) - (start + (count - first) * rise) * tick).abs()
+      <= sag.value() + lost.value()
+  } by {
+    polynomial.product_is_within(count - first, slope.value() - rise * tick, last - first, tick)
   }
+
+  Chord { counts, scale, start, slope: rise, slack: sag.add(lost) }
 }
 
 // A reading that's less than `room` ticks from the line is within `limit` of the curve.

@@ -94,7 +94,23 @@ pub spec fn is_worst(
 pub fn coefficients(constants: [Number]) -> List<Integer> {
   claim every count: Int { height(result, count) == reading(constants, count) }
 
-  constants.map(constant => exact.units(constant.value))
+  whole = constants.map(constant => exact.units(constant.value))
+  prove every count: Int { height(whole, count) == reading(constants, count) } by {
+    units_give_the_reading(constants, whole, count)
+  }
+
+  whole
+}
+
+proof fn units_give_the_reading(constants: [Number], whole: [Integer], count: Int) {
+  require whole.size == constants.size
+  require every power, constant in constants {
+    whole[power].value() == exact.meaning(constant.value)
+  }
+
+  claim height(whole, count) == reading(constants, count)
+
+  if constants.size > 0 { units_give_the_reading(constants[1..], whole[1..], count) }
 }
 
 // Compares the curves at every raw count, in exact arithmetic.

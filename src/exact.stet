@@ -42,7 +42,24 @@ pub inline fn ticks(value: F64, scale: Size) -> Int? {
   if not value.is_finite() or shift > scale { return none }
 
   size = if scale - shift >= 53 { 0 } else { Int(significand >> (scale - shift)) }
+  proof shifting_loses_a_tick(significand, shift, scale, size)
   if is_negative { -size } else { size }
+}
+
+proof fn shifting_loses_a_tick(significand: u64, shift: Size, scale: Size, size: Int) {
+  require significand < 1 << 53 and shift <= scale
+  require size == if scale - shift >= 53 { 0 } else { Int(significand >> (scale - shift)) }
+  claim 0
+    <= Int(significand) * big.power(2, shift) - size * big.power(2, scale)
+    <= big.power(2, scale)
+
+  dropped = scale - shift
+  big.power_of_two_is_shift(min(dropped, 53))
+  if dropped >= 53 { big.power_of_two_is_monotonic(53, dropped) }
+  rest = Int(significand) - size * big.power(2, dropped)
+  prove 0 <= rest <= big.power(2, dropped)
+  prove 0 <= rest * big.power(2, shift) <= big.power(2, dropped) * big.power(2, shift)
+  big.exponents_add(2, dropped, shift)
 }
 
 // Returns a double's sign, its significand, and how far to shift that left to give units.

@@ -24,6 +24,7 @@ pub fn stores_as_zero(constant: Number, arithmetic: Arithmetic) -> Bool {
 
 // Horner's rule, from the last constant down to the constant term, which comes first in the list.
 pub spec fn reading(stored: [F32], count: Int, arithmetic: Arithmetic) -> F32 {
+  if count < Int.min_value() or count > Int.max_value() { return F32.nan() }  // No run has these.
   if stored.size == 0 { return 0.0 }
   if stored.size == 1 { return stored[0] }
 

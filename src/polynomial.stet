@@ -82,7 +82,7 @@ fn bound(coefficients: [Integer], first: Int, last: Int) -> Integer {
   evaluate(coefficients, first).abs().add(steepest.mul(width))
 }
 
-proof fn product_is_within(distance: Int, slope: Int, width: Int, steepest: Int) {
+pub proof fn product_is_within(distance: Int, slope: Int, width: Int, steepest: Int) {
   require 0 <= distance <= width and slope.abs() <= steepest
   claim (distance * slope).abs() <= steepest * width
 }
@@ -101,7 +101,31 @@ pub fn straighten(coefficients: [Integer], first: Int, last: Int) -> (Integer, I
   bend = slope_from(slope, last)
   most_bend = sum_of_terms(bend, first, last)
   width = Integer.from_int(last).sub_int(first)
-  (evaluate(slope, last), most_bend.mul(width.mul(width).shr(2)))
+  spread = width.mul(width).shr(2)
+  prove every count in first..=last {
+    line = height(coefficients, first) + (count - first) * height(slope, last)
+    (height(coefficients, count) - line).abs() <= most_bend.value() * spread.value()
+  } by {
+    prove height(coefficients, count)
+      == height(coefficients, first) + (count - first) * height(slope, count)
+    prove height(slope, count) == height(slope, last) + (count - last) * height(bend, count)
+    is_largest_midway(count - first, last - count, spread.value())
+    product_is_within(
+      (count - first) * (last - count),
+      height(bend, count),
+      spread.value(),
+      most_bend.value(),
+    )
+  }
+
+  (evaluate(slope, last), most_bend.mul(spread))
+}
+
+proof fn is_largest_midway(done: Int, left: Int, spread: Int) {
+  require done >= 0 and left >= 0 and (done + left) * (done + left) < 4 * (spread + 1)
+  claim 0 <= done * left <= spread
+
+  prove (done - left) * (done - left) >= 0
 }
 
 // Adds up each term's largest size in the range. That's a quicker bound than `bound`, but a looser

@@ -104,7 +104,21 @@ pub fn Survey.check(self, kept: [Number], limit: Integer) -> Finding {
 
   findings = parallel.map(@chords, each => @check_along(each, kept, limit))
   var found = Finding.within
-  for finding in findings { found = join(found, finding) }
+  for at, finding in findings {
+    invariant if at == 0 {
+      found is :within
+    } else {
+      @counts.first <= @chords[at - 1].counts.last
+        and @bears_out(
+          found,
+          kept,
+          Counts { ..@counts, last: @chords[at - 1].counts.last },
+          limit.value(),
+        )
+    }
+
+    found = join(found, finding)
+  }
 
   found
 }
@@ -119,12 +133,31 @@ fn join(take low: Finding, take high: Finding) -> Finding {
 }
 
 simd fn Survey.check_along(self, line: Chord, kept: [Number], limit: Integer) -> Finding {
-  claim if line.follows(@coefficients) { @bears_out(result, kept, line.counts, limit.value()) }
+  proved require line.follows(@coefficients)
+  claim @bears_out(result, kept, line.counts, limit.value())
 
   stored = kept.map(constant => instrument.store(constant))
   var found = Finding.within, most = copy limit, room = line.room(limit)
   for count in line.counts.first..=line.counts.last {
-    if line.is_near(F64(instrument.read(stored, count, @arithmetic)), count, room) { continue }
+    invariant line.leaves(room, most.value())
+    invariant every lower in line.counts.first..count {
+      curve.is_within_at(@given, kept, lower, @arithmetic, most.value())
+    }
+
+    invariant match found {
+      :within => most.value() == limit.value()
+      :above(worst) => limit.value() < most.value() == worst.error.value()
+        and line.counts.first <= worst.count < count
+        and curve.error_at(@given, kept, worst.count, @arithmetic) == most.value()
+        and every lower in line.counts.first..worst.count {
+          curve.error_at(@given, kept, lower, @arithmetic) < most.value()
+        }
+      :overflow(_) => false
+    }
+
+    reading = F64(instrument.read(stored, count, @arithmetic))
+    proof chord.near_is_within(line, @coefficients, reading, count, room, most)
+    if line.is_near(reading, count, room) { continue }
 
     error = @error_at(stored, count) else return :overflow(count)
     if error.compare(most) > 0 {
