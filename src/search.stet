@@ -4,7 +4,7 @@
 part proofs/search
 
 import big { Integer }
-import ./curve
+import ./curve { Counts }
 import ./exact
 import ./instrument { Arithmetic }
 import ./number { Number }
@@ -12,7 +12,8 @@ import ./polynomial { evaluate }
 import ./survey { Survey }
 
 // One way to print a constant.
-data Option { number: Number, digits: Size, units: Integer }
+type Option { number: Number, digits: Size, units: Integer }
+  claim @digits == @number.digits() and @units.value() == exact.meaning(@number.value)
 
 data Probe {
   count: Int,
@@ -31,13 +32,47 @@ type Search {
   arithmetic: Arithmetic,
   options: List<List<Option>>,  // for each power
   picked: List<Size>,           // for each power, which of its options is in use
+  kept: List<Number>,           // for each power, that option's number
   probes: List<Probe>,
   budget: Integer,
 }
-  claim are_picks_of(@picked, @options)
-  claim every probe in @probes {
-    probe.has_terms_of(@options) and probe.has_shift_of(@given, chosen(@options, @picked))
+  claim @picked.size == @options.size == @kept.size
+  claim every power, option in @picked {
+    option < @options[power].size and identical(@kept[power], @options[power][option].number)
   }
+  claim every probe in @probes {
+    probe.has_terms_of(@options) and probe.has_shift_of(@given, @kept)
+  }
+
+pub spec fn are_among(kept: [Number], alternatives: [List<Number>]) -> Bool {
+  kept.size == alternatives.size and every power, number in kept {
+    any each in alternatives[power] { identical(each, number) }
+  }
+}
+
+// Any one spelling with fewer digits would break the budget somewhere in the range.
+pub spec fn are_shortest(
+  kept: [Number],
+  alternatives: [List<Number>],
+  given: [Number],
+  counts: Counts,
+  budget: Int,
+  arithmetic: Arithmetic,
+) -> Bool {
+  are_among(kept, alternatives) and every power, number in kept {
+    every each in alternatives[power] {
+      if each.digits() < number.digits() {
+        not curve.is_within_budget(
+          given,
+          kept.with_item_at(power, each),
+          counts,
+          budget,
+          arithmetic,
+        )
+      }
+    }
+  }
+}
 
 // `alternatives` has a list for each given constant, which ends with a spelling of its very value.
 pub fn propose(
@@ -47,10 +82,7 @@ pub fn propose(
   budget: Integer,
 ) -> List<Number> {
   require alternatives.size == given.size and alternatives.all(spellings => spellings.size > 0)
-  claim result.size == alternatives.size
-  claim every power, number in result {
-    any each in alternatives[power] { identical(each, number) }
-  }
+  claim are_among(result, alternatives)
 
   // Any one spelling with fewer digits would break the budget at a probe.
   claim every power, number in result {
@@ -65,7 +97,7 @@ pub fn propose(
 
   var search = Search.new(given, :exact, alternatives, probes, budget)
   while search.next_move() is some(move) { search.apply(move) }
-  search.constants()
+  search.kept
 }
 
 // Rounding to floats can break the budget at one count in millions, and at another after the next
@@ -78,22 +110,36 @@ pub fn propose_in_floats(
   probes: [Int],
   budget: Integer,
 ) -> List<Number> {
+  proved require every count in probes { survey.counts.first <= count <= survey.counts.last }
+  claim are_shortest(
+    result,
+    alternatives,
+    survey.given,
+    survey.counts,
+    budget.value(),
+    survey.arithmetic,
+  )
+
   var search = Search.new(survey.given, survey.arithmetic, alternatives, probes, budget)
   while search.next_move() is some(move) {
+    invariant every count in search.counts() { survey.counts.first <= count <= survey.counts.last }
+
     match search.breach(move, survey) {
       some(count) => search.add_probe(count)
       none => search.apply(move)
     }
   }
 
-  search.constants()
+  search.kept
 }
 
 // Returns a count at which the move would break the budget.
 fn Search.breach(self, move: Move, survey: Survey) -> Int? {
+  claim if result is some(at) { survey.counts.first <= at <= survey.counts.last }
+
   if @stored_after(move.picks) == @stored_after([]) { return none }
 
-  var kept = @constants()
+  var kept = @kept
   for pick in move.picks { kept[pick.power] = @options[pick.power][pick.option].number }
   count = match survey.check(kept, @budget) {
     :within => return none
@@ -115,36 +161,48 @@ fn Search.new(
 ) -> Search {
   require alternatives.size == given.size
   require every power, spellings in alternatives { spellings.last()?.value == given[power].value }
+  claim identical(result.given, given)
+    and result.arithmetic == arithmetic
+    and result.budget == budget
+  claim are_options_for(result.options, alternatives) and result.counts() == probes
 
   options = alternatives.map(spellings => spellings.map(number => {
     Option { number, digits: number.digits(), units: exact.units(number.value) }
   }))
 
   picked: List<Size> = options.map(choices => choices.size - 1)
-  var search = Search { given, arithmetic, options, picked, probes: [], budget }
-  for count in probes { search.add_probe(count) }
+  kept = options.map(choices => choices[choices.size - 1].number)
+  var search = Search { given, arithmetic, options, picked, kept, probes: [], budget }
+  for at, count in probes {
+    invariant search.counts() == probes[..at]
+
+    search.add_probe(count)
+  }
+
   search
 }
 
 fn Search.add_probe(edit self, count: Int) {
+  claim @counts() == (old self).counts() + [count]
+
   terms = List.filled_by(@options.size, power => {
     weight = Integer.from_int(count).pow(power)
     @options[power].map(option => weight.mul(option.units))
   })
 
   target = evaluate(curve.coefficients(@given), count)
-  shift = evaluate(curve.coefficients(@constants()), count).sub(target)
+  shift = evaluate(curve.coefficients(@kept), count).sub(target)
   @probes.push(Probe { count, target, terms, shift })
 }
 
 fn Search.in_use(self, power: Size) -> read Option { @options[power][@picked[power]] }
 
-fn Search.constants(self) -> List<Number> {
-  List.filled_by(@options.size, power => @in_use(power).number)
-}
-
 fn Search.stored_after(self, picks: [Pick]) -> List<F32> {
-  var stored = List.filled_by(@options.size, power => instrument.store(@in_use(power).number))
+  claim if picks is [only] {
+    identical(result, @kept_after(only).map(number => instrument.store(number)))
+  }
+
+  var stored = @kept.map(number => instrument.store(number))
   for pick in picks {
     stored[pick.power] = instrument.store(@options[pick.power][pick.option].number)
   }
@@ -153,21 +211,25 @@ fn Search.stored_after(self, picks: [Pick]) -> List<F32> {
 }
 
 fn Search.apply(edit self, move: Move) {
+  claim @counts() == (old self).counts()
+
   for pick in move.picks { @use(pick) }
 }
 
 fn Search.use(edit self, pick: Pick) {
-  spec kept = chosen(@options, @picked)
-  spec number = @options[pick.power][pick.option].number
+  claim @counts() == (old self).counts()
+
+  number = @options[pick.power][pick.option].number
   prove every count: Int {
-    curve.reading(kept.with_item_at(pick.power, number), count) - curve.reading(kept, count)
-      == term(number, pick.power, count) - term(kept[pick.power], pick.power, count)
+    curve.reading(@kept.with_item_at(pick.power, number), count) - curve.reading(@kept, count)
+      == term(number, pick.power, count) - term(@kept[pick.power], pick.power, count)
   } by {
-    reading_with(kept, pick.power, number, count)
+    reading_with(@kept, pick.power, number, count)
   }
 
   for edit probe in @probes { probe.shift = probe.shift.add(probe.change(@picked, pick)) }
   @picked[pick.power] = pick.option
+  @kept[pick.power] = number
 }
 
 fn Probe.change(self, picked: [Size], pick: Pick) -> Integer {
@@ -237,6 +299,8 @@ fn Search.improve_by_trade(self, edit best: Move, low: Size, high: Size) {
 
 // Returns the worst error that these picks would leave at a probe, or none if it's above the limit.
 fn Search.worst_within(self, picks: [Pick], limit: Integer) -> Integer? {
+  claim if result is none and picks is [only] { @is_too_far(only, limit.value()) }
+
   var worst = Integer.from_int(0)
   for probe in @probes {
     error = try @error_after(picks, probe)
@@ -249,12 +313,30 @@ fn Search.worst_within(self, picks: [Pick], limit: Integer) -> Integer? {
 
 // Returns none if the reading wouldn't be finite.
 fn Search.error_after(self, picks: [Pick], probe: Probe) -> Integer? {
+  proved require probe.has_terms_of(@options) and probe.has_shift_of(@given, @kept)
+  claim if picks is [only] {
+    match result {
+      some(error) =>
+        error.value() == curve.error_at(@given, @kept_after(only), probe.count, @arithmetic)
+      none => not curve.is_finite_at(@kept_after(only), probe.count, @arithmetic)
+    }
+  }
+
   if @arithmetic is not :exact {
     reading = instrument.read(@stored_after(picks), probe.count, @arithmetic)
     return exact.distance(F64(reading), probe.target)
   }
 
   var shift = probe.shift
-  for pick in picks { shift = shift.add(probe.change(@picked, pick)) }
+  for done, pick in picks {
+    invariant if picks is [only] {
+      shift.value() + probe.target.value()
+        == curve.reading(if done == 0 { @kept } else { @kept_after(only) }, probe.count)
+    }
+
+    shift = shift.add(probe.change(@picked, pick))
+    proof reading_with(@kept, pick.power, @options[pick.power][pick.option].number, probe.count)
+  }
+
   shift.abs()
 }

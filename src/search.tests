@@ -1,4 +1,3 @@
-import ./curve { Counts }
 import ./number
 import ./spelling
 

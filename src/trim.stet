@@ -39,8 +39,9 @@ pub spec fn keeps_rules(
     and curve.is_worst(trimmed.worst, given, trimmed.constants, counts, arithmetic)
     and keeps_terms(given, trimmed.constants, counts, limit, arithmetic)
     and match trimmed.untrimmed {
-      some(worst) =>
-        arithmetic is not :exact and curve.is_worst(worst, given, given, counts, arithmetic)
+      some(worst) => arithmetic is not :exact
+        and curve.is_worst(worst, given, given, counts, arithmetic)
+        and worst.error.value() <= limit
       none => arithmetic is :exact
     }
 }
@@ -118,6 +119,8 @@ pub fn trim(given: [Number], counts: Counts, budget: Budget, arithmetic: Arithme
     is_first_refusal(refusal, given, counts, allowed, arithmetic)
   }
 
+  claim if succeeds and arithmetic is not :exact { all_fit_floats(given, counts, allowed) }
+
   // No constant gets longer to key in.
   claim if succeeds {
     every power, constant in given { result.constants[power].text.size <= constant.text.size }
@@ -152,6 +155,10 @@ fn trim_exactly(
   counts: Counts,
   limit: Integer,
 ) -> Trimmed {
+  claim search.are_shortest(result.constants, alternatives, given, counts, limit.value(), :exact)
+  claim curve.is_worst(result.worst, given, result.constants, counts, :exact)
+  claim result.worst.error.value() <= limit.value() and result.untrimmed is none
+
   var probes = first_probes(counts)
   loop {
     invariant every count in probes { counts.first <= count <= counts.last }
@@ -177,6 +184,12 @@ fn trim_in_floats(survey: Survey, alternatives: [List<Number>], limit: Integer) 
 }
 
 fn refuse_unstorable(given: [Number], counts: Counts, limit: Integer) {
+  claim succeeds == all_fit_floats(given, counts, limit.value())
+  claim if fails refusal {
+    refusal is :too_large(_) | :too_small(_)
+      and is_first_refusal(refusal, given, counts, limit.value(), :float32)
+  }
+
   for power, constant in given {
     stored = instrument.store(constant)
     if not stored.is_finite() { fail Refusal.too_large(power) }

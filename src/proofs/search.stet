@@ -2,14 +2,14 @@
 
 part of search
 
-spec fn are_picks_of(picked: [Size], options: [List<Option>]) -> Bool {
-  picked.size == options.size and every power, option in picked { option < options[power].size }
+spec fn are_options_for(options: [List<Option>], alternatives: [List<Number>]) -> Bool {
+  options.size == alternatives.size and every power, spellings in alternatives {
+    options[power].size == spellings.size
+      and every at, number in spellings { identical(options[power][at].number, number) }
+  }
 }
 
-spec fn chosen(options: [List<Option>], picked: [Size]) -> [Number] {
-  if not are_picks_of(picked, options) { return [] }
-  range_list(0, options.size).map(power => options[power][picked[power]].number)
-}
+spec fn Search.counts(self) -> [Int] { @probes.map(probe => probe.count) }
 
 spec fn Probe.has_terms_of(self, options: [List<Option>]) -> Bool {
   @terms.size == options.size and every power, choices in options {
@@ -20,20 +20,19 @@ spec fn Probe.has_terms_of(self, options: [List<Option>]) -> Bool {
 }
 
 spec fn Probe.has_shift_of(self, given: [Number], kept: [Number]) -> Bool {
-  @shift.value() == curve.reading(kept, @count) - curve.reading(given, @count)
+  @target.value() == curve.reading(given, @count)
+    and @shift.value() == curve.reading(kept, @count) - @target.value()
 }
 
-// Using this option, and changing nothing else, would break the budget at a probe.
-spec fn Search.is_too_far(self, power: Int, number: Number) -> Bool {
-  kept = chosen(@options, @picked)
-  0 <= power < kept.size and any probe in @probes {
-    not curve.is_within_at(
-      @given,
-      kept.with_item_at(power, number),
-      probe.count,
-      @arithmetic,
-      @budget.value(),
-    )
+spec fn Search.kept_after(self, pick: Pick) -> [Number] {
+  if pick.power >= @options.size or pick.option >= @options[pick.power].size { return @kept }
+  @kept.with_item_at(pick.power, @options[pick.power][pick.option].number)
+}
+
+// Using this option, and changing nothing else, would break the limit at a probe.
+spec fn Search.is_too_far(self, pick: Pick, limit: Int) -> Bool {
+  any probe in @probes {
+    not curve.is_within_at(@given, @kept_after(pick), probe.count, @arithmetic, limit)
   }
 }
 
@@ -41,7 +40,7 @@ spec fn Search.is_too_far(self, power: Int, number: Number) -> Bool {
 spec fn Search.rules_out_cut(self, power: Int, option: Int) -> Bool {
   if 0 <= power < @options.size and 0 <= option < @options[power].size {
     @options[power][option].digits >= @options[power][@picked[power]].digits
-      or @is_too_far(power, @options[power][option].number)
+      or @is_too_far(Pick { power, option }, @budget.value())
   } else {
     true
   }
