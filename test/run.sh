@@ -33,6 +33,24 @@ END
 expect_exit 0 timeout 10 "$PROGRAM" wide --from -2147483648 --to 2147483647 --budget 0.001
 expect_text out 'Worst error:  9.89058e-4 at raw count -1866447106'
 
+# The longest range that floats allow. slow/floats.py checks these answers at every count.
+in_floats() {
+  expect_exit 0 timeout 30 "$PROGRAM" "$1" --from 0 --to 16777215 --budget 0.05 --arithmetic "$2"
+}
+
+pressure=$(dirname "$0")/../sensors/pressure.txt
+in_floats "$pressure" float32
+expect_text out 'Worst error:  0.0389083 at raw count 12981173'
+expect_text out 'Untrimmed:    7.19451e-4 at raw count 16524302'
+in_floats "$pressure" float32-fused
+expect_text out 'Worst error:  0.0389083 at raw count 12981173'
+expect_text out 'Untrimmed:    4.87563e-4 at raw count 16652995'
+
+# Here every count ties, so each has to be worked out exactly.
+printf 'offset = 0\ngain = 1.000\n' > straight
+in_floats straight float32
+expect_text out 'Worst error:  0 at raw count 0'
+
 printf 'offset = 1.23456\ngain = 0.5O0001\n' > slip
 expect_exit 1 "$PROGRAM" slip --from 0 --to 1000 --budget 0.01
 expect_text err 'constant gain'
