@@ -55,11 +55,6 @@ proof fn shifting_loses_a_tick(significand: u64, shift: Size, scale: Size, size:
 
   dropped = scale - shift
   big.power_of_two_is_shift(min(dropped, 53))
-  if dropped >= 53 { big.power_of_two_is_monotonic(53, dropped) }
-  rest = Int(significand) - size * big.power(2, dropped)
-  prove 0 <= rest <= big.power(2, dropped)
-  prove 0 <= rest * big.power(2, shift) <= big.power(2, dropped) * big.power(2, shift)
-  big.exponents_add(2, dropped, shift)
 }
 
 // Returns a double's sign, its significand, and how far to shift that left to give units.

@@ -109,6 +109,8 @@ pub fn straighten(coefficients: [Integer], first: Int, last: Int) -> (Integer, I
     prove height(coefficients, count)
       == height(coefficients, first) + (count - first) * height(slope, count)
     prove height(slope, count) == height(slope, last) + (count - last) * height(bend, count)
+
+    // The distances to the two ends multiply to at most a quarter of the width squared.
     is_largest_midway(count - first, last - count, spread.value())
     product_is_within(
       (count - first) * (last - count),

@@ -173,12 +173,7 @@ fn Search.new(
   picked: List<Size> = options.map(choices => choices.size - 1)
   kept = options.map(choices => choices[choices.size - 1].number)
   var search = Search { given, arithmetic, options, picked, kept, probes: [], budget }
-  for at, count in probes {
-    invariant search.counts() == probes[..at]
-
-    search.add_probe(count)
-  }
-
+  for count in probes { search.add_probe(count) }
   search
 }
 
