@@ -1,9 +1,10 @@
 # Notes
 
 ## Open questions about the spec
-- **What if no budget of six digits would be accepted?** An untrimmed error can be above 1.79769e308,
-  where huge terms cancel in floats but not in the given curve. Naming a budget would break rule 10,
-  so the exit code is 4 and the message says `needs a budget above 1.79769e308 at raw count N`.
+- **What if no budget of six digits would be accepted?** An untrimmed error can be above
+  1.79769e308, where huge terms cancel in floats but not in the given curve. Naming a budget would
+  break rule 10, so the message says `needs a budget above 1.79769e308 at raw count N`, with exit
+  code 4.
 
 ## Rules that must always hold
 1. With all the printed constants keyed in together, no reading anywhere in my range moves by more
@@ -27,7 +28,8 @@
   becomes 1e7 with a worst error of 0, and 1.1 isn't cut to 1 at a budget of 0.1, since its double
   is a hair above 1.1.
 - The error at a count is the exact distance between the instrument's reading from the printed
-  constants and the exact reading from the given ones. A reading that isn't finite breaks any budget.
+  constants and the exact reading from the given ones. A reading that isn't finite breaks any
+  budget.
 - "As few digits as it can" means that no one constant could be shorter (rule 5), and isn't a
   promise of the fewest possible. A larger budget can, now and then, keep a digit or two more.
 - "At every raw count" is about the answer, which is just what a visit to each count would give. It
