@@ -1,10 +1,11 @@
 # Notes
 
 ## Open questions about the spec
-- **What if no budget of six digits would be accepted?** An untrimmed error can be above
-  1.79769e308, where huge terms cancel in floats but not in the given curve. Naming a budget would
-  break rule 10, so the message says `needs a budget above 1.79769e308 at raw count N`, with exit
-  code 4.
+- **What if noise can't be 0 without breaking rule 1, 3 or 8?** `--zero-below` is to print every
+  constant below SIZE as 0, but such a constant may matter, or the zeros may cost more than the
+  budget however the others are rounded. Those rules win, and that constant is trimmed like any
+  other. Only its row shows this, since the report gets no new line. The run isn't refused, which
+  would break rule 10.
 
 ## Rules that must always hold
 1. With all the printed constants keyed in together, no reading anywhere in my range moves by more
@@ -22,6 +23,8 @@
    in my range is finite, and within my budget of the given curve.
 9. Both errors that are printed really are the worst, and fall at the counts that are printed.
 10. When I'm told what budget is needed, the same run with that budget gives me a table.
+11. When no constant is below the SIZE of `--zero-below`, the answer is just what I get without it.
+12. The worst error that's printed counts what setting noise to 0 costs.
 
 ## Other rules
 - A constant, and the budget, mean the double that strtod makes of the text. So 10000000.00000000093
@@ -62,3 +65,12 @@
   budget. So is the untrimmed error, and for both a tie goes to the lowest count.
 - The budget that's needed is the least number of at most six digits whose double isn't below the
   untrimmed error. So an error of just the double of 0.1 needs 0.1, and not 0.100001.
+- Where no budget of six digits would do, the message says
+  `needs a budget above 1.79769e308 at raw count N`, with exit code 4.
+- A constant is noise if its double, without its sign, is below SIZE's. Noise is printed as `0`,
+  unless that would break rule 1, 3 or 8. Other constants are rounded to make up for the zeros, if
+  that's what it takes.
+- If the noise can't all be 0, it's tried from the smallest term to the largest, at the count that's
+  furthest from 0. A tie goes to the lower power.
+- SIZE is read as the budget is, just after it and before the file. A good SIZE never changes
+  whether a run is refused, or how, and never changes the untrimmed error.
