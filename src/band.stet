@@ -1,0 +1,33 @@
+// The readings that the budget allows: the given curve, give or take the budget, over the range.
+
+import big { Integer }
+import ./curve { Counts }
+import ./instrument { Arithmetic }
+import ./number { Number }
+import ./survey { Survey }
+
+pub type Band {
+  pub readonly given: List<Number>,
+  pub readonly counts: Counts,
+  pub readonly arithmetic: Arithmetic,
+  pub readonly budget: Integer,
+  survey: read Survey?,  // only for floats
+}
+
+pub fn Band.exact(given: [Number], counts: Counts, budget: Integer) -> Band {
+  Band { given, counts, arithmetic: :exact, budget, survey: none }
+}
+
+pub fn Band.in_floats(survey: Survey, budget: Integer) -> Band {
+  Band { given: survey.given, counts: survey.counts, arithmetic: survey.arithmetic, budget, survey }
+}
+
+// Returns a count at which these constants would break the budget, if there is one.
+pub fn Band.breach(self, kept: [Number]) -> Int? {
+  worst = match @survey {
+    some(floats) => floats.measure(kept) catch overflow { return overflow.count }
+    none => curve.compare(@given, kept, @counts)
+  }
+
+  if worst.error.compare(@budget) > 0 { worst.count } else { none }
+}
