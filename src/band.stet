@@ -31,3 +31,9 @@ pub fn Band.breach(self, kept: [Number]) -> Int? {
 
   if worst.error.compare(@budget) > 0 { worst.count } else { none }
 }
+
+// The most that a constant is multiplied by in the range, without its sign.
+pub fn Band.weight(self, power: Size) -> Integer {
+  furthest = if i128(@counts.first) + @counts.last < 0 { @counts.first } else { @counts.last }
+  Integer.from_int(furthest).abs().pow(power)
+}

@@ -205,3 +205,9 @@ pub fn Sensor.missed_cuts(self, keyed_in: [Text]) -> List<Text> {
 
   missed
 }
+
+// Whether any combination of these texts, one for each constant, keeps rules 1, 3 and 8.
+pub fn Sensor.has_table(self, choices: [List<Text>], chosen: [Text] = []) -> Bool {
+  if chosen.size == choices.size { return @keeps_budget(chosen) and @keeps_terms(chosen) }
+  choices[chosen.size].any(text => @has_table(choices, chosen + [text]))
+}

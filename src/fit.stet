@@ -1,0 +1,126 @@
+// Finds spellings that keep the budget together, for when the given values aren't all on offer and
+// the search has nowhere to start. Rounding some constants may make up for what others have lost.
+
+import big { Integer }
+import ./band { Band }
+import ./curve
+import ./exact
+import ./instrument
+import ./number { Number }
+import ./polynomial { evaluate }
+
+data Option { number: Number, units: Integer }
+
+// The options that are still open to one constant, with both ends included.
+data Span { low: Size, high: Size }
+
+// The least and the most that the reading may be at a count.
+data Probe { count: Int, least: Integer, most: Integer }
+
+type Fit {
+  band: read Band,
+  options: List<List<Option>>,  // for each power, in order of value
+  weights: List<Integer>,       // for each power, the most that its constant is multiplied by
+  probes: List<Probe> = [],
+}
+
+// Returns one of each constant's spellings, or none if no combination keeps the budget.
+pub fn find(band: Band, alternatives: [List<Number>]) -> List<Number>? {
+  var fit = Fit(band, alternatives)
+  var open: List<List<Span>> = [fit.options.map(each => Span { low: 0, high: each.size - 1 })]
+  while open.pop() is some(spans) {
+    if fit.probes.any(probe => fit.rules_out(spans, probe)) { continue }
+    if fit.widest(spans) is some(power) {
+      for part in fit.split(power, spans[power]) {
+        var narrower = copy spans
+        narrower[power] = part
+        open.push(narrower)
+      }
+
+      continue
+    }
+
+    kept = List.filled_by(spans.size, power => fit.options[power][spans[power].low].number)
+    fit.add_probe(band.breach(kept) else return kept)
+  }
+
+  none
+}
+
+// A spelling that's stored as infinite is left out, since it gives no finite reading.
+fn Fit.new(band: Band, alternatives: [List<Number>]) -> Fit {
+  options = alternatives.map(spellings => {
+    spellings
+      .filter(number => band.arithmetic is :exact or instrument.store(number).is_finite())
+      .sorted_by(number => number.value)
+      .map(number => Option { number, units: exact.units(number.value) })
+  })
+
+  var fit = Fit {
+    band,
+    options,
+    weights: List.filled_by(options.size, power => band.weight(power)),
+  }
+
+  for count in [band.counts.last, band.counts.first] { fit.add_probe(count) }
+  fit
+}
+
+fn Fit.add_probe(edit self, count: Int) {
+  target = evaluate(curve.coefficients(@band.given), count)
+  @probes.push(Probe { count, least: target.sub(@band.budget), most: target.add(@band.budget) })
+}
+
+// Whether every combination in these spans reads too high at the probe, or every one too low.
+fn Fit.rules_out(self, spans: [Span], probe: Probe) -> Bool {
+  @compare_extreme(spans, probe.count, :lowest, probe.most) > 0
+    or @compare_extreme(spans, probe.count, :highest, probe.least) < 0
+}
+
+type Extreme = lowest | highest
+
+// At any one count, raising a constant only ever moves the reading one way, even with rounding. So
+// the lowest and the highest readings come from the ends of the spans.
+fn Fit.compare_extreme(self, spans: [Span], count: Int, extreme: Extreme, amount: Integer) -> Int {
+  ends = List.filled_by(spans.size, power => {
+    raises = count >= 0 or power % 2 == 0
+    if raises == (extreme is :highest) { spans[power].high } else { spans[power].low }
+  })
+
+  if @band.arithmetic is :exact {
+    units = List.filled_by(ends.size, power => @options[power][ends[power]].units)
+    return evaluate(units, count).compare(amount)
+  }
+
+  stored = List.filled_by(ends.size, power => instrument.store(@options[power][ends[power]].number))
+  reading = F64(instrument.read(stored, count, @band.arithmetic))
+  if reading.is_finite() { return exact.units(reading).compare(amount) }
+  if reading > 0.0 { 1 } else { -1 }
+}
+
+// Returns the undecided constant that can move a reading furthest.
+fn Fit.widest(self, spans: [Span]) -> Size? {
+  var best: Size? = none, most = Integer.from_int(-1)
+  for power, Span { low, high } in spans {
+    if low == high { continue }
+
+    reach = @options[power][high].units.sub(@options[power][low].units).mul(@weights[power])
+    if reach.compare(most) > 0 {
+      best = power
+      most = reach
+    }
+  }
+
+  best
+}
+
+// Splits off the end that's further from the given value. The rest comes last, to be tried first.
+fn Fit.split(self, power: Size, span: Span) -> [Span; 2] {
+  Span { low, high } = span
+  given = @band.given[power].value
+  if given - @options[power][low].number.value > @options[power][high].number.value - given {
+    [Span { low, high: low }, Span { low: low + 1, high }]
+  } else {
+    [Span { low: high, high }, Span { low, high: high - 1 }]
+  }
+}
