@@ -1,4 +1,4 @@
-// trimcal FILE --from COUNT --to COUNT --budget ERROR [--arithmetic KIND]
+// trimcal FILE --from COUNT --to COUNT --budget ERROR [--arithmetic KIND] [--zero-below SIZE]
 //
 // Reads a sensor's calibration constants, trims them and prints the table.
 import cli
@@ -22,6 +22,7 @@ data Options {
   to: Int,  // the highest raw count
   budget: Text,  // the most that any reading may move, in the reading's own units
   arithmetic: Arithmetic = :exact,  // the instrument's own: exact, float32 or float32-fused
+  zero_below: Text = "0",  // set constants smaller than this to 0, where the budget allows
 } where from <= to, "--from is above --to"
 
 Options is cli.Cli {
@@ -29,7 +30,8 @@ Options is cli.Cli {
   from as "--from COUNT",
   to as "--to COUNT",
   budget as "--budget ERROR",
-  arithmetic as "--arithmetic KIND"
+  arithmetic as "--arithmetic KIND",
+  zero_below as "--zero-below SIZE"
 }
 
 // Each case holds the message for the user.
@@ -45,12 +47,13 @@ fn read_counts(options: Options) -> Counts {
   Counts { first: options.from, last: options.to }
 }
 
-fn read_budget(text: Str) -> Budget {
+// Reads the value of an option that can't be negative.
+fn read_amount(option: Str, text: Str) -> Budget {
   value = number.read(text) catch flaw {
-    fail Failure.cannot_start("--budget \"{text}\" {flaw.description()}")
+    fail Failure.cannot_start("{option} \"{text}\" {flaw.description()}")
   }
 
-  Budget.of(value) else fail Failure.cannot_start("--budget \"{text}\" is negative")
+  Budget.of(value) else fail Failure.cannot_start("{option} \"{text}\" is negative")
 }
 
 fn explain(refusal: trim.Refusal, given: [Constant]) -> Failure {
@@ -89,12 +92,13 @@ fn run(options: Options) {
 
   // What's reported is what trimming those constants gave, for those options.
   claim before report.text(given, trimmed, counts, budget, arithmetic) {
-    any trim.trim(numbers, trim_counts, trim_budget, trim_arithmetic) returned found {
+    any trim.trim(numbers, trim_counts, trim_budget, trim_arithmetic, size) returned found {
       identical(found, trimmed)
         and identical(numbers, given.map(constant => constant.number))
         and trim_counts == counts
         and identical(trim_budget, budget)
         and trim_arithmetic == arithmetic
+        and size.text == options.zero_below
     }
   }
 
@@ -104,7 +108,8 @@ fn run(options: Options) {
 
   arithmetic = options.arithmetic
   counts = read_counts(options)
-  budget = read_budget(options.budget)
+  budget = read_amount("--budget", options.budget)
+  zero_below = read_amount("--zero-below", options.zero_below)
   file = io.reader_or_stdin(options.file.path()).read_all() catch e {
     fail Failure.cannot_start("{e}")
   }
@@ -112,7 +117,8 @@ fn run(options: Options) {
   given = calibration.parse(file) catch refusal { fail Failure.refused(refusal.message()) }
   prove file.utf8_lossy().size <= Size.max_items()  // The first claim reads the file as text.
 
-  trimmed = trim.trim(given.map(constant => constant.number), counts, budget, arithmetic) catch e {
+  values = given.map(constant => constant.number)
+  trimmed = trim.trim(values, counts, budget, arithmetic, zero_below) catch e {
     fail explain(e, given)
   }
 
@@ -127,7 +133,7 @@ fn report_error(exit_code: u8, message: Str) -> u8 {
 }
 
 fn main() -> u8 {
-  // A good command line gets one run, with its own range, budget and arithmetic.
+  // A good command line gets one run, with its own range, budget, arithmetic and size of noise.
   claim run.calls.size <= 1
   claim after cli.read<Options>(_, _, _, _, _) returned _ { run called }
   claim before run(options) {
@@ -136,6 +142,7 @@ fn main() -> u8 {
         and options.to == given.to
         and options.budget == given.budget
         and options.arithmetic == given.arithmetic
+        and options.zero_below == given.zero_below
     }
   }
 

@@ -68,6 +68,10 @@ pub fn read(text: Str) -> Number fails Flaw {
   Number { text, value: parsed.value }
 }
 
+pub fn zero() -> Number {
+  read("0") catch flaw { panic("0 {flaw.description()}") }
+}
+
 // Everything before `at` is ASCII, so it counts both bytes and characters.
 fn stray(text: Str, at: Size) -> Flaw {
   (character, _) = text.bytes.decode_char(at) else panic("a character starts after ASCII text")

@@ -67,6 +67,7 @@ pub data Sensor {
   last: Int,
   budget: Text,
   arithmetic: Text = "exact",
+  zero_below: Text = "0",
 }
 
 // The double that a text means, times 2^1074. Doubling a double is exact.

@@ -74,7 +74,7 @@ pub spec fn are_shortest(
   }
 }
 
-// `alternatives` has a list for each given constant, which ends with a spelling of its very value.
+// `alternatives` has a list for each given constant. Their last spellings have to fit the budget.
 pub fn propose(
   given: [Number],
   alternatives: [List<Number>],
@@ -102,8 +102,7 @@ pub fn propose(
 
 // Rounding to floats can break the budget at one count in millions, and at another after the next
 // move. So each move is checked at every count before it's made, since starting again for each such
-// count could go through every combination of spellings. The given constants have to fit the
-// budget.
+// count could go through every combination of spellings. The last spellings have to fit the budget.
 pub fn propose_in_floats(
   survey: Survey,
   alternatives: [List<Number>],
@@ -151,7 +150,7 @@ fn Search.breach(self, move: Move, survey: Survey) -> Int? {
   count
 }
 
-// Starts with each constant's last option, which has its given value.
+// Starts with each constant's last option.
 fn Search.new(
   given: [Number],
   arithmetic: Arithmetic,
@@ -159,8 +158,7 @@ fn Search.new(
   probes: [Int],
   budget: Integer,
 ) -> Search {
-  require alternatives.size == given.size
-  require every power, spellings in alternatives { spellings.last()?.value == given[power].value }
+  require alternatives.size == given.size and alternatives.all(spellings => spellings.size > 0)
   claim identical(result.given, given)
     and result.arithmetic == arithmetic
     and result.budget == budget

@@ -1,9 +1,11 @@
 // Trims a curve's constants. The search proposes, and a comparison at every raw count decides.
 
 import big { Integer }
+import ./band { Band }
 import ./curve { Counts, Worst, is_within_budget }
 import ./exact
 import ./instrument { Arithmetic }
+import ./noise
 import ./number { Number }
 import ./search
 import ./spelling
@@ -111,8 +113,13 @@ pub proof fn enough_budget_is_accepted(
   claim not is_first_refusal(refusal, given, counts, exact.meaning(enough.value), arithmetic)
 }
 
-pub fn trim(given: [Number], counts: Counts, budget: Budget, arithmetic: Arithmetic) -> Trimmed
-    fails Refusal {
+pub fn trim(
+  given: [Number],
+  counts: Counts,
+  budget: Budget,
+  arithmetic: Arithmetic,
+  zero_below: Number,
+) -> Trimmed fails Refusal {
   spec allowed = exact.meaning(budget.value)
   claim if succeeds { keeps_rules(result, given, counts, budget, arithmetic) }
   claim if fails refusal {
@@ -143,10 +150,14 @@ pub fn trim(given: [Number], counts: Counts, budget: Budget, arithmetic: Arithme
 
   limit = exact.units(budget.value)
   alternatives = allowed_spellings(given, counts, limit, arithmetic)
-  if arithmetic is :exact { return trim_exactly(given, alternatives, counts, limit) }
+  noisy = droppable_noise(given, counts, limit, zero_below)
+  if arithmetic is :exact {
+    narrowed = noise.set_to_zero(Band.exact(given, counts, limit), alternatives, noisy)
+    return trim_exactly(given, narrowed, counts, limit)
+  }
 
   refuse_unstorable(given, counts, limit)
-  trim_in_floats(Survey(given, counts, arithmetic), alternatives, limit)
+  trim_in_floats(Survey(given, counts, arithmetic), alternatives, noisy, limit)
 }
 
 fn trim_exactly(
@@ -173,11 +184,17 @@ fn trim_exactly(
   }
 }
 
-fn trim_in_floats(survey: Survey, alternatives: [List<Number>], limit: Integer) -> Trimmed {
+fn trim_in_floats(
+  survey: Survey,
+  alternatives: [List<Number>],
+  noisy: [Size],
+  limit: Integer,
+) -> Trimmed {
   untrimmed = survey.measure(survey.given) catch overflow { fail Refusal.overflow(overflow.count) }
   if untrimmed.error.compare(limit) > 0 { fail Refusal.over_budget(untrimmed) }
 
-  constants = search.propose_in_floats(survey, alternatives, first_probes(survey.counts), limit)
+  narrowed = noise.set_to_zero(Band.in_floats(survey, limit), alternatives, noisy)
+  constants = search.propose_in_floats(survey, narrowed, first_probes(survey.counts), limit)
   worst = survey.measure(constants) catch _ { panic("the search let a reading overflow") }
   if worst.error.compare(limit) > 0 { panic("the search broke the budget") }
   Trimmed { constants, worst, untrimmed }
@@ -243,6 +260,18 @@ fn allowed_spellings(
     spelling.alternatives(given[power])
       .filter(each => is_optional or not instrument.stores_as_zero(each, arithmetic))
   })
+}
+
+// Lists the powers whose constants are noise, apart from those whose terms matter (rule 3).
+fn droppable_noise(given: [Number], counts: Counts, limit: Integer, size: Number) -> List<Size> {
+  var powers = List<Size>()
+  for power, constant in given {
+    if constant.value.abs() < size.value and may_drop(constant, power, counts, limit) {
+      powers.push(power)
+    }
+  }
+
+  powers
 }
 
 fn may_drop(constant: Number, power: Size, counts: Counts, limit: Integer) -> Bool {

@@ -11,8 +11,10 @@ fn trimmed(
   last: Int,
   budget: Str,
   arithmetic: Arithmetic = :exact,
+  zero_below: Str = "0",
 ) -> Text {
-  result = trim(numbers(given), Counts { first, last }, number.read(budget), arithmetic)
+  size = number.read(zero_below)
+  result = trim(numbers(given), Counts { first, last }, number.read(budget), arithmetic, size)
   result.constants.map(constant => constant.text).join(" ")
 }
 
@@ -105,7 +107,7 @@ test "the budget holds, and no constant could be shorter" (
   given = drawn_curve(drawn)
   counts = Counts { first, last: Int(first) + width }
   budget = number.read("{hundredths}e-2")
-  result = trim(given, counts, budget, :exact)
+  result = trim(given, counts, budget, :exact, number.zero())
   expect plain_worst(given, result.constants, counts) <= budget.value + 1e-9
 
   for power, kept in result.constants {
@@ -128,7 +130,8 @@ test "two constants get the fewest digits of any pair of spellings" (
   given = drawn_curve(drawn)
   counts = Counts { first, last: Int(first) + width }
   budget = number.read("{hundredths}e-2")
-  kept = trim(given, counts, budget, :exact).constants.sum(constant => constant.digits())
+  kept =
+    trim(given, counts, budget, :exact, number.zero()).constants.sum(constant => constant.digits())
 
   for offset in plain_choices(given[0], 0, counts, budget) {
     for gain in plain_choices(given[1], 1, counts, budget) {
@@ -142,11 +145,13 @@ fn expect_rules(sensor: Sensor) {
   kind = Arithmetic.read(sensor.arithmetic) else panic("a kind")
   constants = numbers(sensor.constants.join(" "))
   budget: Budget = number.read(sensor.budget)
+  size = number.read(sensor.zero_below)
   result = trim(
     constants,
     Counts { first: sensor.first, last: sensor.last },
     budget,
     kind,
+    size,
   ) catch e {
     expect sensor.refusal() == match e {
       :too_large(power) | :too_small(power) => plain.Refusal.unstorable(power)
@@ -181,6 +186,29 @@ test "a coefficient that matters is never given a spelling that's stored as 0" {
   expect trimmed("1 -7.1e-46 7.1e-46", 1, 1, "1e-45", :float32) == "1 0 0"
 }
 
+test "noise that matters is kept, and the rest of the noise is still 0" {
+  kind = each(Arithmetic.all)
+  expect trimmed("5 0.01 1e-16 3.0001e-15", 0, 65_535, "0.001", kind, "1e-12") == "5 0.01 0 3e-15"
+  expect trimmed("2.9 0 1e-7", 990, 1010, "0.01", kind, "1e-6") == "2.9 0 1e-7"
+}
+
+// At the count 100, these terms are worth 0.08, 0.04 and 0.05.
+test "if the noise is too much for the budget, its smallest terms become 0" {
+  expect trimmed("5 8e-4 4e-6 5e-8", 0, 100, "0.1", each(Arithmetic.all), "0.001") == "5 8e-4 0 0"
+}
+
+// The two zeros cost 0.12 at the count 100, and rounding the offset up gives 0.04 of that back.
+test "noise is 0 if another constant's rounding brings it within the budget" {
+  expect trimmed("4.96 6e-4 6e-6", 0, 100, "0.1", each(Arithmetic.all), "0.001") == "5 0 0"
+  expect trimmed("5.04 6e-4 6e-6", 0, 100, "0.1", each(Arithmetic.all), "0.001") == "5.1 0 0"
+}
+
+// Storing the offset as a float loses 1, and the gain is worth 1.8 more.
+test "noise is kept if the instrument's own rounding leaves no room for its loss" {
+  expect trimmed("16777217 0.9", 0, 2, "2", :exact, "1") == "16777217 0"
+  expect trimmed("16777217 0.9", 0, 2, "2", :float32, "1") == "16777217 0.9"
+}
+
 test "the rules hold at the limits of a double and of a count" {
   given = each(
     "1.7976931348623157e308 -1.7976931348623157e308",
@@ -195,5 +223,6 @@ test "the rules hold at the limits of a double and of a count" {
     last: first + 2,
     budget,
     arithmetic: each("exact", "float32", "float32-fused"),
+    zero_below: each("0", "1e-323", "1.7976931348623157e308"),
   })
 }
