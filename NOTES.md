@@ -69,7 +69,8 @@
   `needs a budget above 1.79769e308 at raw count N`, with exit code 4.
 - A constant is noise if its double, without its sign, is below SIZE's. Noise is printed as `0`,
   unless that would break rule 1, 3 or 8. Other constants are rounded to make up for the zeros, if
-  that's what it takes.
+  that's what it takes. The search for such roundings has a fixed number of steps, so a curve of
+  dozens of constants may keep noise that some table could do without.
 - If the noise can't all be 0, it's tried from the smallest term to the largest, at the count that's
   furthest from 0. A tie goes to the lower power.
 - SIZE is read as the budget is, just after it and before the file. A good SIZE never changes

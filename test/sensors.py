@@ -9,6 +9,7 @@ import subprocess
 from bisect import bisect_left
 from decimal import ROUND_DOWN, ROUND_UP, Context, Decimal
 from fractions import Fraction
+from functools import cache
 from pathlib import Path
 
 # A range up to this long is also scanned, as a check on `turning_points`.
@@ -27,6 +28,7 @@ def turning_points(curve, degree, first, last):
     points = {first, last}
     if degree > 1 and first < last:
 
+        @cache
         def step(count):
             return curve(count + 1) - curve(count)
 
@@ -122,6 +124,16 @@ def cancelling_sensor(rng, bits):
     return text + "".join(f"c{power} = {float(value):.14e}\n" for power, value in enumerate(curve))
 
 
+def noisy_sensor(rng, size, bits):
+    """Draws a curve whose upper half is noise. Any two of those terms are above the budget."""
+    terms = [rng.uniform(-100, 100) for _ in range(size // 2)]
+    terms += [rng.uniform(0.006, 0.0099) for _ in range(size // 2)]
+    last = (1 << bits) - 1
+    curve = [term / last**power for power, term in enumerate(terms)]
+    text = f"# Try --from 0 --to {last} --budget 0.01 --zero-below {2 * curve[size // 2]}\n"
+    return text + "".join(f"c{power} = {value:.14e}\n" for power, value in enumerate(curve))
+
+
 # The samples keep the rules even if each text is taken as the decimal that it spells.
 sensors = sorted((Path(__file__).resolve().parent.parent / "sensors").glob("*.txt"))
 assert sensors
@@ -136,3 +148,8 @@ for bits in [16] * 20 + [18] * 20 + [20] * 10 + [24] * 2:
 for bits in [28, 32, 32, 48, 62] * 4:
     check(drawn_sensor(rng, bits), as_double)
     check(cancelling_sensor(rng, bits), as_double)
+
+# With 40 constants, the search for roundings that make up for the zeros has to give up in time.
+for size, bits in [(4, 12), (6, 24), (8, 32), (10, 62), (20, 12), (40, 8)]:
+    rows = check(noisy_sensor(rng, size, bits), as_double)
+    assert any(row[4] == "0" for row in rows[size // 2 :]), rows
