@@ -93,3 +93,30 @@ pub fn float_sensor(edit rng: Rng) -> Sensor {
   arithmetic = ["float32", "float32-fused"][rng.below(2)]
   Sensor { constants, first, last: first + width, budget, arithmetic }
 }
+
+// Either kind of sensor, with a size of noise that equals one of its constants, or is above them
+// all.
+pub fn sensor_with_size(edit rng: Rng) -> Sensor {
+  drawn = if rng.chance(0.3) { sensor(edit rng) } else { float_sensor(edit rng) }
+  size = if rng.chance(0.3) { "1e300" } else { drawn.constants[rng.below(drawn.constants.size)] }
+  Sensor { ..drawn, zero_below: size.trim_prefix("-") }
+}
+
+// A short curve whose upper terms are noise, each worth most of the budget or a little more. In
+// floats, a large offset takes up some of the budget too.
+pub fn noisy_sensor(edit rng: Rng) -> Sensor {
+  whole = [0, 10, 3_000_000][rng.below(3)] + rng.between(1, 9)
+  var constants: List<Text> = ["{whole}.{rng.below(100)}", "{rng.between(100, 999)}e-3"]
+  for power in 2..rng.between(3, 5) {
+    constants.push("{["", "", "", "-"][rng.below(4)]}{rng.between(15, 42)}e-{power + 2}")
+  }
+
+  Sensor {
+    constants,
+    first: [-10, 0, 8][rng.below(3)],
+    last: 10,
+    budget: "0.4",
+    arithmetic: ["exact", "float32", "float32-fused"][rng.below(3)],
+    zero_below: "0.01",
+  }
+}

@@ -408,8 +408,10 @@ fn file_of(sensor: Sensor) -> Text {
 }
 
 fn arguments_of(sensor: Sensor) -> Text {
-  "- --from {sensor.first} --to {sensor.last} --budget {sensor.budget}"
-    + if sensor.arithmetic == "exact" { "" } else { " --arithmetic {sensor.arithmetic}" }
+  var arguments = "- --from {sensor.first} --to {sensor.last} --budget {sensor.budget}"
+  if sensor.arithmetic != "exact" { arguments.add(" --arithmetic {sensor.arithmetic}") }
+  if sensor.zero_below != "0" { arguments.add(" --zero-below {sensor.zero_below}") }
+  arguments
 }
 
 // Checks each row of the table, and returns the constants that a user would key in.
@@ -503,6 +505,40 @@ test "in floats, there's a table or the first refusal, and a needed budget works
         expect_table(Sensor { ..sensor, budget })
       }
     }
+  })
+}
+
+test "a size of noise changes no refusal, and its table keeps every rule" (seed: u64)
+    with scenarios {
+  var rng = random.new(seed)
+  sensor = drawn.sensor_with_size(edit rng)
+  with_tool(() => {
+    without = run_on(Sensor { ..sensor, zero_below: "0" })
+    if without.exit_code == 0 { return expect_table(sensor) }
+
+    expect run_on(sensor) == without
+    if without.stderr.cut_text("a budget of ").1 is some(rest) {
+      expect_table(Sensor { ..sensor, budget: rest.cut(' ').0 })
+    }
+  })
+}
+
+test "a size that no constant is below changes nothing" (seed: u64) with scenarios {
+  var rng = random.new(seed)
+  sensor = if rng.chance(0.5) { drawn.sensor(edit rng) } else { drawn.float_sensor(edit rng) }
+  least = sensor.constants.min_by(text => plain.value(text).abs()) else panic("there's a constant")
+  with_tool(() => {
+    expect run_on(Sensor { ..sensor, zero_below: least.trim_prefix("-") }) == run_on(sensor)
+  })
+}
+
+test "noise is kept only if no table could do without it" (seed: u64) with scenarios {
+  var rng = random.new(seed)
+  sensor = drawn.noisy_sensor(edit rng)
+  with_tool(() => {
+    expect_table(sensor)
+    result = run_on(sensor)
+    expect sensor.missed_zeros(read_table(result.stdout.cut_text("\n\n").0.lines(), sensor)) == []
   })
 }
 

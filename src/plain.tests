@@ -212,3 +212,26 @@ pub fn Sensor.has_table(self, choices: [List<Text>], chosen: [Text] = []) -> Boo
   if chosen.size == choices.size { return @keeps_budget(chosen) and @keeps_terms(chosen) }
   choices[chosen.size].any(text => @has_table(choices, chosen + [text]))
 }
+
+// Whether `--zero-below` asks for this constant to be 0, and rule 3 allows it.
+fn Sensor.is_droppable_noise(self, power: Size) -> Bool {
+  value(@constants[power]).abs() < value(@zero_below) and not @matters(power)
+}
+
+// Lists the noise that was kept, though some table has it at 0 along with the rest that's 0. This
+// tries every combination of roundings, so it's only for short curves.
+pub fn Sensor.missed_zeros(self, keyed_in: [Text]) -> List<Text> {
+  var missed = List<Text>()
+  for kept, given in @constants {
+    if not @is_droppable_noise(kept) or keyed_in[kept] == "0" { continue }
+
+    choices: List<List<Text>> = List.filled_by(keyed_in.size, power => {
+      is_zero = power == kept or (@is_droppable_noise(power) and keyed_in[power] == "0")
+      if is_zero { ["0"] } else { roundings(@constants[power]) }
+    })
+
+    if @has_table(choices) { missed.push(given) }
+  }
+
+  missed
+}

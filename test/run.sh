@@ -51,6 +51,20 @@ printf 'offset = 0\ngain = 1.000\n' > straight
 in_floats straight float32
 expect_text out 'Worst error:  0 at raw count 0'
 
+# Either term of noise fits the budget, but not both. Rounding -12.53 up makes room for the two, and
+# no rounding of -12.503 or of the span does.
+expect_zeros() {
+  printf 'offset = %s\nspan = 4.1723251e-4\nsquare = 1.2e-16\ncubic = 7.3e-24\n' "$2" > noisy
+  expect_exit 0 timeout 30 "$PROGRAM" noisy --from 0 --to 16777215 --budget 0.05 \
+    --arithmetic "$3" --zero-below 1e-12
+  [ "$(awk '$5 == "0"' out | wc -l)" -eq "$1" ] || { echo "expected $1 zeros: $(cat out)"; exit 1; }
+}
+
+for kind in exact float32 float32-fused; do
+  expect_zeros 2 -12.53 "$kind"
+  expect_zeros 1 -12.503 "$kind"
+done
+
 printf 'offset = 1.23456\ngain = 0.5O0001\n' > slip
 expect_exit 1 "$PROGRAM" slip --from 0 --to 1000 --budget 0.01
 expect_text err 'constant gain'
