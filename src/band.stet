@@ -13,6 +13,12 @@ pub type Band {
   pub readonly budget: Integer,
   survey: read Survey?,  // only for floats
 }
+  claim match @survey {
+    some(floats) => identical(floats.given, @given)
+      and floats.counts == @counts
+      and floats.arithmetic == @arithmetic
+    none => @arithmetic is :exact
+  }
 
 pub fn Band.exact(given: [Number], counts: Counts, budget: Integer) -> Band {
   Band { given, counts, arithmetic: :exact, budget, survey: none }
@@ -22,8 +28,14 @@ pub fn Band.in_floats(survey: Survey, budget: Integer) -> Band {
   Band { given: survey.given, counts: survey.counts, arithmetic: survey.arithmetic, budget, survey }
 }
 
+pub spec fn Band.holds(self, kept: [Number]) -> Bool {
+  curve.is_within_budget(@given, kept, @counts, @budget.value(), @arithmetic)
+}
+
 // Returns a count at which these constants would break the budget, if there is one.
 pub fn Band.breach(self, kept: [Number]) -> Int? {
+  claim (result is none) == @holds(kept)
+
   worst = match @survey {
     some(floats) => floats.measure(kept) catch overflow { return overflow.count }
     none => curve.compare(@given, kept, @counts)

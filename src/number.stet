@@ -69,6 +69,8 @@ pub fn read(text: Str) -> Number fails Flaw {
 }
 
 pub fn zero() -> Number {
+  claim result.text == "0" and result.digits() == 0
+
   read("0") catch flaw { panic("0 {flaw.description()}") }
 }
 

@@ -148,9 +148,29 @@ pub fn trim(
     }
   }
 
+  // If the budget holds with the noise at 0 and the rest whole, then the noise is printed as 0.
+  claim if succeeds {
+    powers = droppable_noise(given, counts, exact.units(budget.value), zero_below)
+    any number.zero() returned zero {
+      zeroed = noise.with_zeros(given, powers, zero)
+      if is_within_budget(given, zeroed, counts, allowed, arithmetic) {
+        every power, kept in result.constants {
+          if powers.has(power) { kept.text == "0" }
+        }
+      }
+    }
+  }
+
+  // Rule 11. With no constant below the size, the search keeps every spelling, in the same order.
+  claim if every constant in given { constant.value.abs() >= zero_below.value } {
+    every noise.set_to_zero(_, spellings, _) returned left { identical(left, spellings) }
+  }
+
   limit = exact.units(budget.value)
   alternatives = allowed_spellings(given, counts, limit, arithmetic)
   noisy = droppable_noise(given, counts, limit, zero_below)
+  prove if noisy.first() is some(power) { given[power].value.abs() < zero_below.value }
+
   if arithmetic is :exact {
     narrowed = noise.set_to_zero(Band.exact(given, counts, limit), alternatives, noisy)
     return trim_exactly(given, narrowed, counts, limit)
@@ -264,6 +284,12 @@ fn allowed_spellings(
 
 // Lists the powers whose constants are noise, apart from those whose terms matter (rule 3).
 fn droppable_noise(given: [Number], counts: Counts, limit: Integer, size: Number) -> List<Size> {
+  claim every power in result { power < given.size }
+  claim every power, constant in given {
+    result.has(power)
+      == (constant.value.abs() < size.value and not matters(constant, power, counts, limit.value()))
+  }
+
   var powers = List<Size>()
   for power, constant in given {
     if constant.value.abs() < size.value and may_drop(constant, power, counts, limit) {
