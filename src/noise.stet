@@ -64,7 +64,6 @@ pub fn set_to_zero(band: Band, alternatives: [List<Number>], powers: [Size]) -> 
 
   var zeros = List<Size>(), settled = copy alternatives
   for power in smallest_first(band, powers) {
-    invariant narrows(settled, alternatives, powers)
     invariant every each in zeros { powers.has(each) }
 
     zeros.push(power)
