@@ -98,6 +98,7 @@ fn narrow(
 
   if band.breach(with_zeros(band.given, powers, zero)) is none { return narrowed }
 
+  // Sorting moves the spellings that were found to the ends, and leaves the rest in order.
   start = try fit.find(band, narrowed)
   List.filled_by(size, power => narrowed[power].sorted_by(each => each.text == start[power].text))
 }
