@@ -55,3 +55,71 @@ The budget held in all of these, for the curve that was read. The examples use:
    number gives a table for the wrong curve, with exit code 0. `gain = 4.172e-04`, cut to
    `gain = 4.172e-0`, is printed as 4.172. The missing line feed is the only sign, and many good
    files lack one too.
+
+## 2027-01-06, second review, at 46f85c3
+
+**One bug was found: a run that takes minutes.** No table that was checked broke its budget. The
+examples use `curve` from above.
+
+### Bug: `--zero-below` takes minutes on six constants in floats
+This is a straight line with four terms of noise, on a 24-bit converter. Its budget is 7% above the
+untrimmed error, which is where a user ends up who follows `needs a budget of B`.
+
+    curve 9.806634312661119 1.2260191809601298e-09 1.631716962638317e-20 \
+      -8.241616538564973e-28 1.0536008800129825e-34 -3.2914744369861305e-41 |
+      tmp/main - --from -8388608 --to 8388607 --budget 9e-7 --arithmetic float32 --zero-below 1e-12
+
+- **The right answer** is a table in seconds. The same run without the option takes 5 s, and has the
+  same one zero and the same 14 digits. README.md says that the search takes seconds even with 30
+  constants, and that a slow curve in floats takes about ten seconds.
+- **The program** printed nothing for 2 minutes on four cores (7 minutes of processor time).
+
+This nearly flat curve was the slowest. It took 4 minutes (15 of processor time) to print the very
+table that takes 3 s without the option:
+
+    curve 1.0000106474708657 -4.540659612791099e-15 2.4340230641228288e-21 \
+      4.599153447911681e-28 1.972344125753378e-35 5.840337005647688e-42 |
+      tmp/main - --from -8388608 --to 8388607 --budget 1e-7 --arithmetic float32 --zero-below 1e-12
+
+Question 3 above saw at most 39 s, on curves that had to be hunted for. They aren't rare once the
+noise is about the size of the float's own rounding. Of 39 drawn lines with such noise, at budgets
+of up to twice the untrimmed error, five took over 25 s and two of those over a minute.
+
+### What was tried
+- 2,000 fits of 6 to 20 constants to sensors' curves, whose terms nearly cancel, and 2,000 curves
+  built from a known short answer. All were in exact arithmetic, on up to 1,024 counts, with ranges
+  far from 0 too. A visit to every count found that rules 1, 2, 3 and 5 of NOTES.md held.
+- 1,007 more curves with a known answer, at round budgets, and 67 curves at 45 budgets each, to
+  compare the digits kept.
+- Fits of up to 30 constants on up to 32 bits, which took under a second in exact arithmetic.
+- About 370 timed runs in floats on 24 bits, many at the very budget that was said to be needed.
+  Without `--zero-below`, the slowest took 17 s.
+- A constant of 100 million digits, exponents past 64 bits, 10 million comments, 1,000 constants of
+  0, and a table of 256 values given as a curve. The slowest took 12 s.
+- UTF-16, Fortran's exponents, decimal commas, section headings, and escape codes inside a name.
+- The program through a link on the PATH, with no environment, on one core, and 32 times at once.
+  A locale with a decimal comma couldn't be tried, since none was installed.
+
+### For the owner to decide
+5. **May a table be much longer than plain rounding gives?** NOTES.md doesn't promise the fewest
+   digits, but README.md's sample was only one or two over. Rounded by hand to three digits each,
+   this curve is 25.2, 0.031, -4.06e-6 and -2.51e-10. That's 11 digits, with a worst error of
+   3.3e-4. The program keeps 20, and has a larger error, 4.0e-4.
+
+       curve 25.1985523 0.0310018018 -4.06059053e-06 -2.50938958e-10 |
+         tmp/main - --from 819 --to 4095 --budget 0.001
+
+   Of the 1,007 curves, each made to lie near constants of three digits, 53 were 3 to 9 digits over.
+   One of the other 2,000, with a narrow range and a tight budget, was 39 over. NOTES.md's "a digit
+   or two more" for a larger budget can also be three. This keeps 17 digits, and 14 at 0.15:
+
+       curve 0 2.592800e-2 -7.602961e-7 4.637791e-11 -2.165394e-15 6.048144e-20 -7.293422e-25 |
+         tmp/main - --from 0 --to 20872 --budget 0.3
+
+6. **Should numbered names that skip a power get a warning?** README.md asks for a 0 at a missing
+   power. If that's forgotten, `c3` below is taken as x^2 and printed as `0`, with exit code 0. As
+   the cubic term that was meant, it's worth 32 at the top of the range. Only the table's "term"
+   column shows the slip. A first line such as `serial = 48213` moves every power too.
+
+       printf 'c0 = -12.503\nc1 = 0.0123456\nc3 = 4.7e-10\n' |
+         tmp/main - --from 0 --to 4095 --budget 0.01
