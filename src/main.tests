@@ -111,6 +111,39 @@ test "a name may have anything between its first and last characters" with scena
   })
 }
 
+test "numbered names that skip a power, or run backward, are refused" with scenarios {
+  command = "- --from 0 --to 4095 --budget 0.01"
+  backward =
+    "k[2] (kPa) = -1.552e-6\n\n# From the fit\nk[1] (kPa) = 0.0645419\n" + "k[0] (kPa) = -32.7143\n"
+  hint = "so list every power, constant term first, with 0 for a missing one"
+  with_tool(() => {
+    expect run_command(command, input: "c0 = -12.503\nc1 = 0.0123456\nc3 = 4.7e-10\n")
+      == failure(1, "line 3: constant c3 is numbered out of step, {hint}")
+    expect run_command(command, input: backward)
+      == failure(1, "line 4: constant k[1] (kPa) is numbered out of step, {hint}")
+  })
+}
+
+test "numbered names may start anywhere, and start again under another name" with scenarios {
+  input = "offset = 1.5\nc09 = 0.25\nc10 = 0\nd12 = 0\n"
+  expected = """
+    constant  term  given  digits  trimmed  digits
+    offset    1     1.5         2  1.5           2
+    c09       x     0.25        2  0.25          2
+    c10       x^2   0           0  0             0
+    d12       x^3   0           0  0             0
+
+    Digits:       4 given, 4 kept
+    Budget:       0 at every raw count from 0 to 100
+    Worst error:  0 at raw count 0
+
+    """
+  with_tool(() => {
+    expect run_command("- --from 0 --to 100 --budget 0", input: input)
+      == CommandResult { stdout: expected }
+  })
+}
+
 test "a float32 table shows the arithmetic, and what the instrument costs by itself"
     with scenarios {
   input = "offset = 856.47657\ngain = 0.78734485\n"
