@@ -1,3 +1,5 @@
+import big { Integer }
+import random
 import unicode
 
 fn listed(file: [u8]) -> Text {
@@ -166,6 +168,53 @@ test "a fault above a bad name is the one that's reported" {
   expect parse("a = 1O\n// b = 2") fails :bad_constant(1, "a", _, _)
   expect parse("a = 1\na = 2\nb -= 2") fails :repeated_name(2, "a")
   expect parse("// A probe\n// b = 2") fails :no_name(1)
+}
+
+// What comes before a name's number, and after it. Some of these have other digits, and any two
+// differ in more than the number.
+const name_forms: List<(Text, Text)> = [
+  ("", ""),
+  ("c", ""),
+  ("C", ""),
+  ("c", "a"),
+  ("k[", "] (kPa)"),
+  ("ch1_c", ""),
+  ("ch2_c", ""),
+  ("α", "₂"),
+]
+
+test "a file is refused at its first name that's out of step, and only if it has one" (seed: u64) {
+  var rng = random.new(seed), names = List<Text>(), first_slip: Size? = none
+  var form = rng.below(name_forms.size)
+
+  // Most numbers are about to gain a digit, and some are too long for 64 bits.
+  var counter = Integer.from_int(10).pow(rng.between(1, 25)).sub_int(rng.below(11))
+  for power in 0..rng.between(2, 8) {
+    next_form = if rng.chance(0.7) { form } else { rng.below(name_forms.size) }
+    next = counter.add_int(if rng.chance(0.8) { 1 } else { [-1, 0, 2, 11][rng.below(4)] }).abs()
+    (before, after) = name_forms[next_form]
+    name = "{before}{"0".repeat(rng.below(3))}{next}{after}"
+    if names.has(name) { break }
+
+    if power > 0 and next_form == form and next != counter.add_int(1) and first_slip is none {
+      first_slip = power
+    }
+
+    names.push(name)
+    form = next_form
+    counter = next
+  }
+
+  file = names.map(name => "# Term 7\n{name} = 1\n").join("")
+  expect refusal(file).starts_with(match first_slip {
+    some(power) => "line {2 * power + 2}: constant {names[power]} is numbered out of step"
+    none => "accepted"
+  })
+}
+
+test "any other fault is reported ahead of a name that's out of step" {
+  fault = each("c4 = 1O", "c0 = 1", "// c4 = 1", "c4 -= 1", "4", "# Gain\rc4 = 1")
+  expect refusal("c0 = 1\nc3 = 1\n{fault}") == refusal("c0 = 1\ngain = 1\n{fault}")
 }
 
 fn characters_with(property: Str) -> List<Char> {
