@@ -25,6 +25,7 @@
 10. When I'm told what budget is needed, the same run with that budget gives me a table.
 11. When no constant is below the SIZE of `--zero-below`, the answer is just what I get without it.
 12. The worst error that's printed counts what setting noise to 0 costs.
+13. A file whose numbered names are out of step (README.md) never gives a table.
 
 ## Other rules
 - A constant, and the budget, mean the double that strtod makes of the text. So 10000000.00000000093
@@ -56,7 +57,10 @@
 - A line with a bad name is refused for that, even if it has a bad value or a hidden line break
   too. If the name begins wrongly, the message says that only `#` starts a comment.
 - A name that's given twice is refused, and so is a file with no constants. Only the first fault in
-  a file is reported.
+  a file is reported, and a name that's out of step only if there's no other. That still comes
+  before a constant that a float can't store.
+- A name's number may have any length, and its leading zeros don't count, so `c01` can't follow
+  `c1`. The rest of the two names is compared exactly, with its case and any unseen characters.
 - A file is read as UTF-8, and any other byte becomes U+FFFD. Names that differ only in such bytes
   count as the same name.
 - Raw counts are whole numbers, which may be negative, and the range includes both ends.

@@ -2,6 +2,7 @@
 // count, starting with the constant term.
 
 import unicode
+import ./decimal
 import ./number { Flaw, Number }
 
 pub data Constant { line: Int, name: Text, number: Number }
@@ -18,6 +19,7 @@ pub type Refusal =
   | hidden_line(line: Int, ending: Char)
   | repeated_name(line: Int, name: Text)
   | bad_constant(line: Int, name: Text, text: Text, flaw: Flaw)
+  | out_of_step(line: Int, name: Text)
 
 pub fn Refusal.message(self) -> Text {
   match self {
@@ -34,6 +36,8 @@ pub fn Refusal.message(self) -> Text {
     :repeated_name(line, name) => "line {line}: constant {name} is given twice"
     :bad_constant(line, name, text, flaw) =>
       "line {line}: constant {name} = \"{text}\" {flaw.description()}"
+    :out_of_step(line, name) => "line {line}: constant {name} is numbered out of step, "
+      + "so list every power, constant term first, with 0 for a missing one"
   }
 }
 
@@ -84,6 +88,19 @@ spec fn is_on_its_line(constant: Constant, lines: [Str]) -> Bool {
     and constant.name == name_in(lines[constant.line - 1])
 }
 
+spec fn are_in_step(constants: [Constant]) -> Bool {
+  every power in 1..constants.size { may_follow(constants[power - 1].name, constants[power].name) }
+}
+
+spec fn is_first_out_of_step(line: Int, name: Str, constants: [Constant]) -> Bool {
+  any power in 1..constants.size {
+    constants[power].line == line
+      and constants[power].name == name
+      and are_in_step(constants[..power])
+      and not may_follow(constants[power - 1].name, constants[power].name)
+  }
+}
+
 pub fn parse(file: [u8]) -> List<Constant> fails Refusal {
   spec lines = file.utf8_lossy().trim_prefix("\u{feff}").lines()
   claim if succeeds { are_constants_of(result, lines) }
@@ -110,6 +127,20 @@ pub fn parse(file: [u8]) -> List<Constant> fails Refusal {
     every power, constant in result {
       every lower in result[..power] { lower.name != constant.name }
     }
+  }
+
+  // No name is out of step with the one before it.
+  claim if succeeds { are_in_step(result) }
+
+  // A name that's refused for that is the first, in a file whose every constant was read.
+  claim if fails :out_of_step(line, name) {
+    any refuse_out_of_step(all) failed _ {
+      are_constants_of(all, lines) and is_first_out_of_step(line, name, all)
+    }
+  }
+
+  claim if fails :out_of_step(line, name) {
+    1 <= line <= lines.size and name == name_in(lines[line - 1])
   }
 
   // A file is never accepted if a value has a stray character.
@@ -191,7 +222,41 @@ pub fn parse(file: [u8]) -> List<Constant> fails Refusal {
   }
 
   if constants.is_empty() { fail Refusal.no_constants }
+
+  // This comes last, since any other fault is reported first.
+  refuse_out_of_step(constants)
   constants
+}
+
+// A constant's power comes from its place in the file, so a skipped one would move all the rest.
+fn refuse_out_of_step(constants: [Constant]) {
+  claim succeeds == are_in_step(constants)
+  claim if fails refusal {
+    refusal is :out_of_step(line, name) and is_first_out_of_step(line, name, constants)
+  }
+
+  for power in 1..constants.size {
+    Constant { line, name, .. } = constants[power]
+    if not may_follow(constants[power - 1].name, name) { fail Refusal.out_of_step(line, name) }
+  }
+}
+
+// Names that differ only in their numbers have to count up by one.
+fn may_follow(previous: Str, name: Str) -> Bool {
+  first = NumberedName.of(previous) else return true
+  second = NumberedName.of(name) else return true
+  first.before != second.before
+    or first.after != second.after
+    or second.figures == decimal.plus_one(first.figures)
+}
+
+// A name, cut at its last run of the digits 0 to 9. The figures have no leading zeros.
+data NumberedName { before: Str, figures: Str, after: Str }
+
+fn NumberedName.of(name: Str) -> NumberedName? {
+  end = (try name.bytes.find_last_where(byte => byte.is_digit())) + 1
+  before = name[..end].trim_end_chars(decimal.digits)
+  NumberedName { before, figures: name[before.size..end].trim_start_chars("0"), after: name[end..] }
 }
 
 // A comment has to be a whole line, or the slip "1.2#5" would be read as 1.2.
