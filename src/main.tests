@@ -41,6 +41,35 @@ test "constants may come from standard input, and counts may be negative" with s
   })
 }
 
+test "a constant that saves no digit keeps its own, in fewer keys if it can" with scenarios {
+  whole = """
+    constant  term  given             digits  trimmed           digits
+    a         1     9007199254740993      16  9007199254740993      16
+
+    Digits:       16 given, 16 kept
+    Budget:       0.5 at every raw count from 0 to 1
+    Worst error:  0 at raw count 0
+
+    """
+  input = "offset = 3.0000000000000005e-01\ngain = 0.10000000000000001\n"
+  fewer_keys = """
+    constant  term  given                   digits  trimmed              digits
+    offset    1     3.0000000000000005e-01      17  0.30000000000000005      17
+    gain      x     0.10000000000000001         17  0.1                       1
+
+    Digits:       34 given, 18 kept
+    Budget:       0 at every raw count from 0 to 255
+    Worst error:  0 at raw count 0
+
+    """
+  with_tool(() => {
+    expect run_command("- --from 0 --to 1 --budget 0.5", input: "a = 9007199254740993\n")
+      == CommandResult { stdout: whole }
+    expect run_command("- --from 0 --to 255 --budget 0", input: input)
+      == CommandResult { stdout: fewer_keys }
+  })
+}
+
 test "a bad constant is refused by name, with no table" with scenarios {
   with_tool(() => {
     expect run_command("- --from 0 --to 9 --budget 1", input: "offset = 1\ngain = 0.01O5")
