@@ -492,7 +492,7 @@ fn read_table(rows: [Str], sensor: Sensor) -> List<Text> {
 
     expect cells
       == ["c{power}", expected_term, given, "{plain.digits(given)}", kept, "{plain.digits(kept)}"]
-    expect kept.size <= given.size
+    expect kept.size <= given.size and plain.is_shorter_or_same(kept, given)
     kept
   })
 }

@@ -42,6 +42,15 @@ pub fn digits(text: Str) -> Size {
   if text.has('.') { figures.size } else { figures.trim_chars("0").size }
 }
 
+// Whether a spelling saves a digit other than a trailing zero, or else is the very same decimal.
+pub fn is_shorter_or_same(kept: Str, given: Str) -> Bool {
+  original = Decimal.of(given)
+  if original.figures.is_empty() { return kept == "0" }
+
+  digits(kept) < original.figures.trim_chars("0").size
+    or Decimal.of(kept).shortest_text() == original.shortest_text()
+}
+
 // Every finite rounding of a constant that's no longer to key in: 0, and down and up at each of its
 // digits. The last digit is among them, which gives the constant itself.
 pub fn roundings(given: Str) -> List<Text> {

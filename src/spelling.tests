@@ -53,7 +53,7 @@ fn expect_every_rounding(given: Str) {
   roundings = plain.roundings(given)
   for each in found {
     expect each.value == plain.value(each.text) and each.digits() == plain.digits(each.text)
-    expect each.text.size <= given.size
+    expect each.text.size <= given.size and plain.is_shorter_or_same(each.text, given)
     expect roundings.any(rounding => plain.value(rounding) == each.value)
   }
 
@@ -74,6 +74,12 @@ test "the spellings are just the roundings of the given text" (seed: u64) {
   for magnitude in [rng.between(-3, 3), rng.between(-40, 20), rng.between(-323, 307)] {
     expect_every_rounding(drawn.constant(edit rng, magnitude))
   }
+}
+
+// Down here a double holds few digits, so even a short text shares it with others of its length.
+test "a subnormal constant has just its own roundings" (seed: u64) {
+  var rng = random.new(seed)
+  expect_every_rounding("{rng.between(3, 9999)}e{rng.between(-324, -322)}")
 }
 
 // These have the least room, and sit where an exponent gains or loses a character.
