@@ -44,6 +44,8 @@
 - Digits are significant digits. 0 has none, 1200 and 0.0012 have two, and 1.200 has four.
 - A rounding that would take more keys isn't used, even if it has fewer digits, so 99 never becomes
   100.
+- A constant that loses no digit, or only trailing zeros, keeps the very digits that were given. It
+  may still lose needless keys, as `e-04` becomes `e-4`.
 - A constant is printed with an exponent only where that's shorter.
 - Hexadecimal is refused, though strtod reads it, since "0x12" is more likely a slip for "0.12".
 - A constant that isn't 0, but is so small that strtod reads it as 0, is refused.

@@ -1,6 +1,61 @@
 // Decimal numbers as they're written, with any number of digits.
 
+import ./number { Number }
+
 pub const digits = ascii_set("0123456789")
+
+// The number `figures` * 10^`exponent`. The figures neither start nor end with 0, so 0 has none.
+pub type Decimal { is_negative: Bool, figures: Text, exponent: Int }
+
+pub fn Decimal.new(is_negative: Bool, padded: Str, exponent: Int) -> Decimal {
+  front = padded.trim_end_chars("0")
+  zeros = padded.size - front.size
+  Decimal { is_negative, figures: front.trim_start_chars("0"), exponent: exponent + zeros }
+}
+
+// Takes the digits from the number's text. Those of its double may be different.
+pub fn Decimal.as_written(given: Number) -> Decimal {
+  // Only a 0 can have an exponent that's too large for an Int.
+  if given.value == 0.0 { return Decimal(false, "", 0) }
+
+  lower = given.text.lower_ascii()
+  (mantissa, power) = lower.cut('e')
+  exponent = (power else "0").to_int() else panic("strtod read this exponent")
+  (whole, after_point) = mantissa.trim_prefix("+").trim_prefix("-").cut('.')
+  fraction = after_point else ""
+  Decimal(given.value < 0.0, "{whole}{fraction}", exponent - fraction.size)
+}
+
+pub fn Decimal.length(self) -> Size { @figures.size }
+
+// Writes the number with an exponent only if that's shorter.
+pub fn Decimal.text(self) -> Text {
+  if @figures.is_empty() { return "0" }
+
+  point = @length() + @exponent  // How many places come before the decimal point.
+  plain = if point <= 0 {
+    "0.{"0".repeat(-point)}{@figures}"
+  } else if point >= @length() {
+    @figures.pad_end(point, '0')
+  } else {
+    "{@figures[..point]}.{@figures[point..]}"
+  }
+
+  mantissa = if @length() == 1 { "{@figures}" } else { "{@figures[..1]}.{@figures[1..]}" }
+  scientific = "{mantissa}e{point - 1}"
+  "{@sign()}{if scientific.size < plain.size { scientific } else { plain }}"
+}
+
+// Writes the number in at most `size` characters, as 12e10 if there's no room for 1.2e11.
+pub fn Decimal.text_within(self, size: Size) -> Text? {
+  claim if result is some(text) { text.size <= size }
+
+  [@text(), "{@sign()}{@figures}e{@exponent}"].first_where(text => text.size <= size)
+}
+
+fn Decimal.sign(self) -> Str {
+  if @is_negative { "-" } else { "" }
+}
 
 // Adds one to a whole number's digits. No digits at all stand for 0.
 pub fn plus_one(figures: Str) -> Text {
@@ -8,6 +63,17 @@ pub fn plus_one(figures: Str) -> Text {
   zeros = "0".repeat(figures.size - rest.size)
   if rest.is_empty() { return "1{zeros}" }
   "{rest[..rest.size - 1]}{Char(rest[rest.size - 1] + 1)}{zeros}"
+}
+
+test "a number keeps its own digits, however it was written" {
+  for (given, text) in [
+    ("+0012.500E+002", "1250"),
+    ("-.30000000000000005", "-0.30000000000000005"),
+    ("7e-0000000000000000000000324", "7e-324"),
+    ("-0e99999999999999999999", "0"),
+  ] {
+    expect Decimal.as_written(number.read(given)).text() == text
+  }
 }
 
 expect plus_one("") == "1"

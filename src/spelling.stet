@@ -1,5 +1,6 @@
 // Shorter ways to write a number.
 
+import ./decimal { Decimal }
 import ./number { Number }
 
 // The number `digits` * 10^`exponent`. It has at most 17 digits, which is enough for any double.
@@ -35,33 +36,9 @@ pub fn Scaled.nearest(self, length: Int) -> Scaled {
   if "{@digits.abs()}"[length] < '5' { inner } else { outer }
 }
 
-// Writes the number with an exponent only if that's shorter.
-pub fn Scaled.text(self) -> Text {
-  if @digits == 0 { return "0" }
+fn Scaled.decimal(self) -> Decimal { Decimal(@digits < 0, "{@digits.abs()}", @exponent) }
 
-  padded = "{@digits.abs()}"
-  figures = padded.trim_chars("0")
-  point = padded.size + @exponent  // How many places come before the decimal point.
-  plain = if point <= 0 {
-    "0.{"0".repeat(-point)}{figures}"
-  } else if point >= figures.size {
-    figures.pad_end(point, '0')
-  } else {
-    "{figures[..point]}.{figures[point..]}"
-  }
-
-  mantissa = if figures.size == 1 { "{figures}" } else { "{figures[..1]}.{figures[1..]}" }
-  scientific = "{mantissa}e{point - 1}"
-  sign = if @digits < 0 { "-" } else { "" }
-  "{sign}{if scientific.size < plain.size { scientific } else { plain }}"
-}
-
-// Writes the number in at most `size` characters, as 12e10 if there's no room for 1.2e11.
-fn Scaled.text_within(self, size: Size) -> Text? {
-  claim if result is some(text) { text.size <= size }
-
-  [@text(), "{@digits}e{@exponent}"].first_where(text => text.size <= size)
-}
+pub fn Scaled.text(self) -> Text { @decimal().text() }
 
 // Lists the ways that a constant may be printed: 0, its two neighbors at each shorter length, and
 // lastly one that has its very value. None is longer than the given text, so 99 never becomes 100.
@@ -74,11 +51,15 @@ pub fn alternatives(given: Number) -> List<Number> {
     invariant every text in texts { text.size <= given.text.size }
 
     for neighbor in full.neighbors(length) {
-      if neighbor.text_within(given.text.size) is some(text) { texts.push_unique(text) }
+      if neighbor.decimal().text_within(given.text.size) is some(text) { texts.push_unique(text) }
     }
   }
 
-  texts.push_unique(full.text_within(given.text.size) else given.text)
+  // Several decimals of one length can share a double, so its digits are used only if they're
+  // fewer.
+  written = Decimal.as_written(given)
+  whole = if full.length() < written.length() { full.decimal() } else { written }
+  texts.push_unique(whole.text_within(given.text.size) else given.text)
   texts.filter_map(text => read_finite(text))
 }
 
