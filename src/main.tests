@@ -425,6 +425,68 @@ test "a fused instrument's noise is 0 too" with scenarios {
   })
 }
 
+test "the table is no longer than rounding by hand gives" with scenarios {
+  command = "- --from 819 --to 4095 --budget 0.001"
+  input =
+    "offset = 25.1985523\ngain = 0.0310018018\nsquare = -4.06059053e-06\ncubic = -2.50938958e-10\n"
+  expected = """
+    constant  term  given            digits  trimmed    digits
+    offset    1     25.1985523            9  25.2            3
+    gain      x     0.0310018018          9  0.031           2
+    square    x^2   -4.06059053e-06       9  -4.06e-6        3
+    cubic     x^3   -2.50938958e-10       9  -2.51e-10       3
+
+    Digits:       36 given, 11 kept
+    Budget:       0.001 at every raw count from 819 to 4095
+    Worst error:  3.34597e-4 at raw count 819
+
+    """
+  with_tool(() => {
+    expect run_command(command, input: input) == CommandResult { stdout: expected }
+  })
+}
+
+test "in floats too, the table is no longer than rounding by hand gives" with scenarios {
+  command = "- --from 127 --to 255 --budget 0.001 --arithmetic float32"
+  input = "offset = -11.8091456\ngain = 0.118101462\nsquare = -8.64265607e-04\n"
+  expected = """
+    constant  term  given            digits  trimmed   digits
+    offset    1     -11.8091456           9  -11.8          3
+    gain      x     0.118101462           9  0.118          3
+    square    x^2   -8.64265607e-04       9  -8.64e-4       3
+
+    Digits:       27 given, 9 kept
+    Budget:       0.001 at every raw count from 127 to 255
+    Worst error:  5.44005e-4 at raw count 190
+    Arithmetic:   float32
+    Untrimmed:    3.56891e-6 at raw count 235
+
+    """
+  with_tool(() => {
+    expect run_command(command, input: input) == CommandResult { stdout: expected }
+  })
+}
+
+test "the table is no longer than rounding by hand gives with the noise at 0" with scenarios {
+  command = "- --from 511 --to 1023 --budget 0.001 --zero-below 1e-12"
+  input = "offset = -66.0929559\ngain = 0.0206805485\nsquare = 2.20126802e-05\ncubic = 1.19e-13\n"
+  expected = """
+    constant  term  given           digits  trimmed  digits
+    offset    1     -66.0929559          9  -66.1         3
+    gain      x     0.0206805485         9  0.0207        3
+    square    x^2   2.20126802e-05       9  2.2e-5        2
+    cubic     x^3   1.19e-13             3  0             0
+
+    Digits:       30 given, 8 kept
+    Budget:       0.001 at every raw count from 511 to 1023
+    Worst error:  5.42814e-4 at raw count 1023
+
+    """
+  with_tool(() => {
+    expect run_command(command, input: input) == CommandResult { stdout: expected }
+  })
+}
+
 test "a bad size of noise is refused, ahead of any fault in the file" with scenarios {
   command = "{each("probe", "lost", "-")} {twelve_bits} --zero-below"
   with_tool(() => {
