@@ -26,6 +26,8 @@
 11. When no constant is below the SIZE of `--zero-below`, the answer is just what I get without it.
 12. The worst error that's printed counts what setting noise to 0 costs.
 13. A file whose numbered names are out of step (README.md) never gives a table.
+14. My table never has more digits than a hand table (README.md) that keeps the budget and every
+    term that matters.
 
 ## Other rules
 - A constant, and the budget, mean the double that strtod makes of the text. So 10000000.00000000093

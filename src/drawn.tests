@@ -120,3 +120,33 @@ pub fn noisy_sensor(edit rng: Rng) -> Sensor {
     zero_below: "0.01",
   }
 }
+
+// A curve of short constants, plus a ripple that's small in the range though its terms aren't. So
+// the short constants may keep the budget, but only all together. Some curves end with noise.
+pub fn nearly_short_sensor(edit rng: Rng) -> Sensor {
+  first = rng.between(20, 100)
+  length = rng.between(1, 4)
+  var ripple: List<F64> = [rng.float() * F64(10).powi(1 - length)]
+  for _ in 0..rng.between(2, 4) {
+    root = F64(rng.between(first, 128))
+    ripple = List.filled_by(ripple.size + 1, power => {
+      (ripple.get(power) else 0.0) - (ripple.get(power - 1) else 0.0) / root
+    })
+  }
+
+  var constants = List.filled_by(ripple.size, power => {
+    figures = rng.between(Int(10).pow(length - 1), Int(10).pow(length) - 1) * [1, -1][rng.below(2)]
+    "{F64.from_decimal(figures, 2 - length - 2 * power) + ripple[power]}"
+  })
+
+  has_noise = rng.chance(0.3)
+  if has_noise { constants.push("{rng.between(100, 999)}e-{length + 2 * ripple.size + 4}") }
+  Sensor {
+    constants,
+    first,
+    last: 128,
+    budget: "{rng.between(1, 99)}e{-1 - length}",
+    arithmetic: ["exact", "float32", "float32-fused"][rng.below(3)],
+    zero_below: if has_noise { "1e-{2 * ripple.size + 2}" } else { "0" },
+  }
+}

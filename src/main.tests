@@ -586,6 +586,7 @@ fn expect_table(sensor: Sensor) {
   keyed_in = read_table(rows.lines(), sensor)
   expect sensor.keeps_budget(keyed_in) and sensor.keeps_terms(keyed_in)
   expect sensor.missed_cuts(keyed_in) == []
+  expect sensor.shorter_by_hand(keyed_in) == []
 
   digits_given = sensor.constants.sum(text => plain.digits(text))
   digits_kept = keyed_in.sum(text => plain.digits(text))

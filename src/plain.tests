@@ -69,6 +69,18 @@ pub fn roundings(given: Str) -> List<Text> {
   texts
 }
 
+// A constant as a hand table has it: the nearest at this many digits, with a half going away from
+// 0, unless that takes more keys.
+pub fn by_hand(given: Str, length: Size) -> Text {
+  Decimal { sign, figures, exponent } = Decimal.of(given)
+  whole = Integer.parse_decimal(figures) else return "0"
+  dropped = max(figures.size - length, 0)
+  unit = Integer.from_int(10).pow(dropped)
+  kept = whole.mul_int(2).add(unit).div_rounded(unit.mul_int(2), :floor) else panic("it isn't 0")
+  text = Decimal { sign, figures: "{kept}", exponent: exponent + dropped }.shortest_text()
+  if text.size <= given.size { text } else { given }
+}
+
 // What a user gives the program.
 pub data Sensor {
   constants: List<Text>,
@@ -214,6 +226,25 @@ pub fn Sensor.missed_cuts(self, keyed_in: [Text]) -> List<Text> {
   }
 
   missed
+}
+
+// Rule 14. Lists each hand table that has fewer digits, and keeps rules 1, 3 and 8.
+pub fn Sensor.shorter_by_hand(self, keyed_in: [Text]) -> List<Text> {
+  var shorter = List<Text>()
+  for length in 1..=(@constants.map(text => text.size).max() else 0) {
+    rounded: List<Text> = @constants.map(text => {
+      if value(text).abs() < value(@zero_below) { "0" } else { by_hand(text, length) }
+    })
+
+    if rounded.sum(text => digits(text)) < keyed_in.sum(text => digits(text))
+        and rounded.all(text => text.to_float() is not none)
+        and @keeps_terms(rounded)
+        and @keeps_budget(rounded) {
+      shorter.push_unique(rounded.join(" "))
+    }
+  }
+
+  shorter
 }
 
 // Whether any combination of these texts, one for each constant, keeps rules 1, 3 and 8.

@@ -166,6 +166,7 @@ fn expect_rules(sensor: Sensor) {
   expect sensor.refusal() is none
   expect sensor.keeps_budget(kept) and sensor.keeps_terms(kept)
   expect sensor.missed_cuts(kept) == []
+  expect sensor.shorter_by_hand(kept) == []
   expect every power, given in sensor.constants { kept[power].size <= given.size }
 }
 
@@ -177,6 +178,11 @@ test "constants of real length keep the budget, and none could be shorter" (seed
 test "in floats, a sensor keeps the same rules or gets its first refusal" (seed: u64) {
   var rng = random.new(seed)
   expect_rules(inherited.float_sensor(edit rng))
+}
+
+test "a curve that's near short constants gets no more digits than a hand table" (seed: u64) {
+  var rng = random.new(seed)
+  expect_rules(inherited.nearly_short_sensor(edit rng))
 }
 
 // 7.1e-46 and 8e-46 are both stored as the smallest float, and 7e-46 as 0. The offset swallows
