@@ -140,7 +140,10 @@ pub fn nearly_short_sensor(edit rng: Rng) -> Sensor {
   })
 
   has_noise = rng.chance(0.3)
-  if has_noise { constants.push("{rng.between(100, 999)}e-{length + 2 * ripple.size + 4}") }
+  if has_noise {
+    constants.push("{rng.between(100, 999)}e-{length + 2 * ripple.size + 4}")
+  }
+
   Sensor {
     constants,
     first,

@@ -10,6 +10,7 @@ import ./number { Number }
 import ./search
 import ./spelling
 import ./survey { Survey }
+import ./terms
 
 // The search starts with probes at the ends of this many equal parts of the range. That affects how
 // often it has to try again, and never whether the budget holds.
@@ -39,7 +40,7 @@ pub spec fn keeps_rules(
   trimmed.constants.size == given.size
     and is_within_budget(given, trimmed.constants, counts, limit, arithmetic)
     and curve.is_worst(trimmed.worst, given, trimmed.constants, counts, arithmetic)
-    and keeps_terms(given, trimmed.constants, counts, limit, arithmetic)
+    and terms.are_kept(given, trimmed.constants, counts, limit, arithmetic)
     and match trimmed.untrimmed {
       some(worst) => arithmetic is not :exact
         and curve.is_worst(worst, given, given, counts, arithmetic)
@@ -48,24 +49,9 @@ pub spec fn keeps_rules(
     }
 }
 
-// A constant whose own term is above the budget at either end of the range is never stored as 0.
-spec fn keeps_terms(
-  given: [Number],
-  kept: [Number],
-  counts: Counts,
-  budget: Int,
-  arithmetic: Arithmetic,
-) -> Bool {
-  kept.size == given.size and every power, constant in given {
-    if matters(constant, power, counts, budget) {
-      not instrument.stores_as_zero(kept[power], arithmetic)
-    }
-  }
-}
-
 spec fn fits_a_float(constant: Number, power: Int, counts: Counts, budget: Int) -> Bool {
   stored = instrument.store(constant)
-  stored.is_finite() and not (stored == 0.0 and matters(constant, power, counts, budget))
+  stored.is_finite() and not (stored == 0.0 and terms.matters(constant, power, counts, budget))
 }
 
 spec fn all_fit_floats(given: [Number], counts: Counts, budget: Int) -> Bool {
@@ -141,7 +127,7 @@ pub fn trim(
           if each.digits() < result.constants[power].digits() {
             shorter = result.constants.with_item_at(power, each)
             not is_within_budget(given, shorter, counts, allowed, arithmetic)
-              or not keeps_terms(given, shorter, counts, allowed, arithmetic)
+              or not terms.are_kept(given, shorter, counts, allowed, arithmetic)
           }
         }
       }
@@ -230,19 +216,10 @@ fn refuse_unstorable(given: [Number], counts: Counts, limit: Integer) {
   for power, constant in given {
     stored = instrument.store(constant)
     if not stored.is_finite() { fail Refusal.too_large(power) }
-    if stored == 0.0 and not may_drop(constant, power, counts, limit) {
+    if stored == 0.0 and not terms.may_drop(constant, power, counts, limit) {
       fail Refusal.too_small(power)
     }
   }
-}
-
-spec fn matters(constant: Number, power: Int, counts: Counts, budget: Int) -> Bool {
-  term_size(constant, power, counts.first) > budget
-    or term_size(constant, power, counts.last) > budget
-}
-
-spec fn term_size(constant: Number, power: Int, count: Int) -> Int {
-  (exact.meaning(constant.value) * big.power(count, power)).abs()
 }
 
 // Lists each constant's spellings. A term that matters is kept, even where another constant's
@@ -259,7 +236,7 @@ fn allowed_spellings(
   }
 
   claim every power, constant in given {
-    if matters(constant, power, counts, limit.value()) {
+    if terms.matters(constant, power, counts, limit.value()) {
       every each in result[power] { not instrument.stores_as_zero(each, arithmetic) }
     }
   }
@@ -269,14 +246,14 @@ fn allowed_spellings(
     any spelling.alternatives(asked) returned spellings {
       identical(asked, constant) and every each in spellings {
         (instrument.stores_as_zero(each, arithmetic)
-            and matters(constant, power, counts, limit.value()))
+            and terms.matters(constant, power, counts, limit.value()))
           or any allowed in result[power] { identical(allowed, each) }
       }
     }
   }
 
   List.filled_by(given.size, power => {
-    is_optional = may_drop(given[power], power, counts, limit)
+    is_optional = terms.may_drop(given[power], power, counts, limit)
     spelling.alternatives(given[power])
       .filter(each => is_optional or not instrument.stores_as_zero(each, arithmetic))
   })
@@ -287,29 +264,18 @@ fn droppable_noise(given: [Number], counts: Counts, limit: Integer, size: Number
   claim every power in result { power < given.size }
   claim every power, constant in given {
     result.has(power)
-      == (constant.value.abs() < size.value and not matters(constant, power, counts, limit.value()))
+      == (constant.value.abs() < size.value
+        and not terms.matters(constant, power, counts, limit.value()))
   }
 
   var powers = List<Size>()
   for power, constant in given {
-    if constant.value.abs() < size.value and may_drop(constant, power, counts, limit) {
+    if constant.value.abs() < size.value and terms.may_drop(constant, power, counts, limit) {
       powers.push(power)
     }
   }
 
   powers
-}
-
-fn may_drop(constant: Number, power: Size, counts: Counts, limit: Integer) -> Bool {
-  claim result == not matters(constant, power, counts, limit.value())
-
-  is_within(constant, power, counts.first, limit) and is_within(constant, power, counts.last, limit)
-}
-
-fn is_within(constant: Number, power: Size, count: Int, limit: Integer) -> Bool {
-  claim result == (term_size(constant, power, count) <= limit.value())
-
-  exact.units(constant.value).mul(Integer.from_int(count).pow(power)).abs().compare(limit) <= 0
 }
 
 // The ends come first, since that's where most spellings that are too short show it.
