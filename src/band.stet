@@ -11,7 +11,7 @@ pub type Band {
   pub readonly counts: Counts,
   pub readonly arithmetic: Arithmetic,
   pub readonly budget: Integer,
-  survey: read Survey?,  // only for floats
+  pub readonly survey: read Survey?,  // only for floats
 }
   claim match @survey {
     some(floats) => identical(floats.given, @given)

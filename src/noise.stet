@@ -2,31 +2,10 @@
 
 import big { Integer }
 import ./band { Band }
+import ./choice { Start }
 import ./exact
 import ./fit
 import ./number { Number }
-
-// Each constant has just the spellings that it had, or is at one of these powers and has only 0.
-pub spec fn narrows(
-  narrowed: [List<Number>],
-  alternatives: [List<Number>],
-  powers: [Size],
-) -> Bool {
-  narrowed.size == alternatives.size and every power, spellings in narrowed {
-    (powers.has(power) and is_only_zero(spellings))
-      or (includes(spellings, alternatives[power]) and includes(alternatives[power], spellings))
-  }
-}
-
-spec fn includes(spellings: [Number], others: [Number]) -> Bool {
-  every other in others {
-    any each in spellings { identical(each, other) }
-  }
-}
-
-pub spec fn is_only_zero(spellings: [Number]) -> Bool {
-  every each in spellings { each.text == "0" and each.digits() == 0 }
-}
 
 // The given constants, with `zero` at these powers.
 pub fn with_zeros(given: [Number], powers: [Size], zero: Number) -> List<Number> {
@@ -37,70 +16,32 @@ pub fn with_zeros(given: [Number], powers: [Size], zero: Number) -> List<Number>
   List.filled_by(given.size, power => if powers.has(power) { zero } else { given[power] })
 }
 
-// Leaves the constants at these powers no spelling but 0. If they can't all be 0 within the budget,
-// the smallest terms go first, and any that don't fit keep their spellings.
-//
-// Each list in `alternatives` ends with a spelling of the given value. The lists in the result end
-// with spellings that keep the budget together, for the search to start from.
-pub fn set_to_zero(band: Band, alternatives: [List<Number>], powers: [Size]) -> List<List<Number>> {
+// Returns a start with 0 at these powers. If they can't all be 0 within the budget, the smallest
+// terms go first. Each list in `alternatives` ends with a spelling of the given value.
+pub fn set_to_zero(band: Band, alternatives: [List<Number>], powers: [Size]) -> Start {
   require alternatives.size == band.given.size
   require every power, spellings in alternatives {
     spellings.last()?.value == band.given[power].value
   }
 
-  claim narrows(result, alternatives, powers)
-  claim if powers.is_empty() { identical(result, alternatives) }
-  claim any number.zero() returned zero {
-    if band.holds(with_zeros(band.given, powers, zero)) {
-      every power, spellings in result {
-        if powers.has(power) { is_only_zero(spellings) }
-      }
-    }
-  }
+  var settled = Start.whole(alternatives, [])
+  if powers.is_empty() { return settled }
+  if find_start(band, alternatives, powers) is some(start) { return start }
 
-  zero = number.zero()
-  if powers.is_empty() { return alternatives }
-  if narrow(band, alternatives, powers, zero) is some(narrowed) { return narrowed }
-
-  var zeros = List<Size>(), settled = copy alternatives
   for power in smallest_first(band, powers) {
-    invariant every each in zeros { powers.has(each) }
-
-    zeros.push(power)
-    match narrow(band, alternatives, zeros, zero) {
-      some(narrowed) => settled = narrowed
-      none => _ = zeros.pop()
-    }
+    zeros = copy settled.zeros + [power]
+    if find_start(band, alternatives, zeros) is some(start) { settled = start }
   }
 
   settled
 }
 
 // Returns none if no spellings are found that keep the budget with 0 at all these powers.
-fn narrow(
-  band: Band,
-  alternatives: [List<Number>],
-  powers: [Size],
-  zero: Number,
-) -> List<List<Number>>? {
-  proved require is_only_zero([zero])
-  claim if band.holds(with_zeros(band.given, powers, zero)) { result is not none }
-  claim if result is some(found) {
-    narrows(found, alternatives, powers) and every power, spellings in found {
-      if powers.has(power) { is_only_zero(spellings) }
-    }
-  }
+fn find_start(band: Band, alternatives: [List<Number>], zeros: [Size]) -> Start? {
+  whole = Start.whole(alternatives, zeros)
+  if band.breach(with_zeros(band.given, zeros, number.zero())) is none { return whole }
 
-  size = alternatives.size
-  narrowed: List<List<Number>> = List.filled_by(size, power => {
-    if powers.has(power) { [zero] } else { alternatives[power] }
-  })
-
-  if band.breach(with_zeros(band.given, powers, zero)) is none { return narrowed }
-
-  // Sorting moves the spellings that were found to the ends, and leaves the rest in order.
-  start = try fit.find(band, narrowed)
-  List.filled_by(size, power => narrowed[power].sorted_by(each => each.text == start[power].text))
+  Start { constants: try fit.find(band, whole.spellings(alternatives)), zeros }
 }
 
 // Leaves out a constant that was given as 0, which has no other spelling anyway.

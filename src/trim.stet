@@ -1,20 +1,16 @@
-// Trims a curve's constants. The search proposes, and a comparison at every raw count decides.
+// Trims a curve's constants, or says why an instrument can't have them.
 
 import big { Integer }
 import ./band { Band }
+import ./choice
 import ./curve { Counts, Worst, is_within_budget }
 import ./exact
 import ./instrument { Arithmetic }
 import ./noise
 import ./number { Number }
-import ./search
 import ./spelling
 import ./survey { Survey }
 import ./terms
-
-// The search starts with probes at the ends of this many equal parts of the range. That affects how
-// often it has to try again, and never whether the budget holds.
-const probe_spans = 32
 
 pub type Budget = Number where it.value >= 0.0
 
@@ -147,9 +143,9 @@ pub fn trim(
     }
   }
 
-  // Rule 11. With no constant below the size, the search keeps every spelling, in the same order.
+  // Rule 11. With no constant below the size, none is set to 0 ahead of the search.
   claim if every constant in given { constant.value.abs() >= zero_below.value } {
-    every noise.set_to_zero(_, spellings, _) returned left { identical(left, spellings) }
+    every choice.shorten(_, _, start) returned _ { start.zeros.is_empty() }
   }
 
   limit = exact.units(budget.value)
@@ -158,36 +154,13 @@ pub fn trim(
   prove if noisy.first() is some(power) { given[power].value.abs() < zero_below.value }
 
   if arithmetic is :exact {
-    narrowed = noise.set_to_zero(Band.exact(given, counts, limit), alternatives, noisy)
-    return trim_exactly(given, narrowed, counts, limit)
+    band = Band.exact(given, counts, limit)
+    constants = choice.shorten(band, alternatives, noise.set_to_zero(band, alternatives, noisy))
+    return Trimmed { constants, worst: curve.compare(given, constants, counts), untrimmed: none }
   }
 
   refuse_unstorable(given, counts, limit)
   trim_in_floats(Survey(given, counts, arithmetic), alternatives, noisy, limit)
-}
-
-fn trim_exactly(
-  given: [Number],
-  alternatives: [List<Number>],
-  counts: Counts,
-  limit: Integer,
-) -> Trimmed {
-  claim search.are_shortest(result.constants, alternatives, given, counts, limit.value(), :exact)
-  claim curve.is_worst(result.worst, given, result.constants, counts, :exact)
-  claim result.worst.error.value() <= limit.value() and result.untrimmed is none
-
-  var probes = first_probes(counts)
-  loop {
-    invariant every count in probes { counts.first <= count <= counts.last }
-
-    constants = search.propose(given, alternatives, probes, limit)
-    worst = curve.compare(given, constants, counts)
-    if worst.error.compare(limit) <= 0 { return Trimmed { constants, worst, untrimmed: none } }
-
-    // No later proposal can break the budget at this count, so the loop ends.
-    if probes.has(worst.count) { panic("the search broke the budget at a probe") }
-    probes.push(worst.count)
-  }
 }
 
 fn trim_in_floats(
@@ -199,8 +172,8 @@ fn trim_in_floats(
   untrimmed = survey.measure(survey.given) catch overflow { fail Refusal.overflow(overflow.count) }
   if untrimmed.error.compare(limit) > 0 { fail Refusal.over_budget(untrimmed) }
 
-  narrowed = noise.set_to_zero(Band.in_floats(survey, limit), alternatives, noisy)
-  constants = search.propose_in_floats(survey, narrowed, first_probes(survey.counts), limit)
+  band = Band.in_floats(survey, limit)
+  constants = choice.shorten(band, alternatives, noise.set_to_zero(band, alternatives, noisy))
   worst = survey.measure(constants) catch _ { panic("the search let a reading overflow") }
   if worst.error.compare(limit) > 0 { panic("the search broke the budget") }
   Trimmed { constants, worst, untrimmed }
@@ -276,17 +249,4 @@ fn droppable_noise(given: [Number], counts: Counts, limit: Integer, size: Number
   }
 
   powers
-}
-
-// The ends come first, since that's where most spellings that are too short show it.
-fn first_probes(counts: Counts) -> List<Int> {
-  claim every count in result { counts.first <= count <= counts.last }
-
-  width = i128(counts.last) - counts.first
-  var probes: List<Int> = [counts.last]
-  for span in 0..probe_spans {
-    probes.push_unique(Int(counts.first + width * span / probe_spans))
-  }
-
-  probes
 }

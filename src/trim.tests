@@ -59,7 +59,8 @@ test "two cuts are made together if their errors cancel" {
 
 // Rounding to "10 0.01 1e-5" costs 1.125 at the count 1500, but under 1.1248 at every probe.
 test "an error between the probes is caught" {
-  expect first_probes(Counts { first: 0, last: 3100 }).all(probe => (probe - 1500).abs() >= 47)
+  probes = choice.first_probes(Counts { first: 0, last: 3100 })
+  expect probes.all(probe => (probe - 1500).abs() >= 47)
   expect trimmed("10.9 0.0103 9.9e-6", 0, 3100, "1.1251") == "10 0.01 1e-5"
   expect trimmed("10.9 0.0103 9.9e-6", 0, 3100, "1.1249") == "11 0.01 1e-5"
 }

@@ -1,0 +1,72 @@
+// Chooses the table, starting from one that keeps the budget. The search proposes, and a comparison
+// at every raw count decides.
+
+import ./band { Band }
+import ./curve { Counts }
+import ./number { Number }
+import ./search
+
+// The search starts with probes at the ends of this many equal parts of the range. That affects how
+// often it has to try again, and never whether the budget holds.
+const probe_spans = 32
+
+// Constants that keep the budget together. Those at the powers in `zeros` have to stay 0.
+pub data Start { constants: List<Number>, zeros: List<Size> }
+
+// Starts from each constant's last spelling, which has the given value, or from 0 at these powers.
+pub fn Start.whole(alternatives: [List<Number>], zeros: [Size]) -> Start {
+  constants = List.filled_by(alternatives.size, power => {
+    if zeros.has(power) { number.zero() } else { alternatives[power][alternatives[power].size - 1] }
+  })
+
+  Start { constants, zeros }
+}
+
+// Lists the spellings that the search may use. The start's own come last.
+pub fn Start.spellings(self, alternatives: [List<Number>]) -> List<List<Number>> {
+  List.filled_by(alternatives.size, power => {
+    if @zeros.has(power) {
+      [@constants[power]]
+    } else {
+      ending_with(alternatives[power], @constants[power])
+    }
+  })
+}
+
+// Sorting moves `last` to the end, and leaves the rest in order.
+fn ending_with(take spellings: List<Number>, last: Number) -> List<Number> {
+  if not spellings.any(each => each.text == last.text) { spellings.push(last) }
+  spellings.sorted_by(each => each.text == last.text)
+}
+
+pub fn shorten(band: Band, alternatives: [List<Number>], start: Start) -> List<Number> {
+  spellings = start.spellings(alternatives)
+  var probes = first_probes(band.counts)
+  if band.survey is some(floats) {
+    return search.propose_in_floats(floats, spellings, probes, band.budget)
+  }
+
+  loop {
+    invariant every count in probes { band.counts.first <= count <= band.counts.last }
+
+    kept = search.propose(band.given, spellings, probes, band.budget)
+    breach = band.breach(kept) else return kept
+
+    // No later proposal can break the budget at this count, so the loop ends.
+    if probes.has(breach) { panic("the search broke the budget at a probe") }
+    probes.push(breach)
+  }
+}
+
+// The ends come first, since that's where most spellings that are too short show it.
+pub fn first_probes(counts: Counts) -> List<Int> {
+  claim every count in result { counts.first <= count <= counts.last }
+
+  width = i128(counts.last) - counts.first
+  var probes: List<Int> = [counts.last]
+  for span in 0..probe_spans {
+    probes.push_unique(Int(counts.first + width * span / probe_spans))
+  }
+
+  probes
+}
