@@ -36,8 +36,10 @@
 - The error at a count is the exact distance between the instrument's reading from the printed
   constants and the exact reading from the given ones. A reading that isn't finite breaks any
   budget.
-- "As few digits as it can" means that no one constant could be shorter (rule 5), and isn't a
-  promise of the fewest possible. A larger budget can, now and then, keep a digit or two more.
+- "As few digits as it can" means that no one constant could be shorter (rule 5), and no hand
+  table is (rule 14). It isn't a promise of the fewest possible.
+- A hand table rounds the digits that were written, and not those of the double. Noise that can't be
+  0 is rounded in it like any other constant.
 - "At every raw count" is about the answer, which is just what a visit to each count would give. It
   doesn't call for those visits.
 - A coefficient matters (rule 3) when its own term is above the budget at either end of the range.

@@ -3,6 +3,7 @@
 
 import ./band { Band }
 import ./curve { Counts }
+import ./hand
 import ./number { Number }
 import ./search
 
@@ -39,7 +40,14 @@ fn ending_with(take spellings: List<Number>, last: Number) -> List<Number> {
   spellings.sorted_by(each => each.text == last.text)
 }
 
+// The search never adds to its start's digits, so the answer has no more than any hand table.
 pub fn shorten(band: Band, alternatives: [List<Number>], start: Start) -> List<Number> {
+  kept = search_from(band, alternatives, start)
+  constants = hand.find(band, start.zeros, kept) else return kept
+  search_from(band, alternatives, Start { ..start, constants })
+}
+
+fn search_from(band: Band, alternatives: [List<Number>], start: Start) -> List<Number> {
   spellings = start.spellings(alternatives)
   var probes = first_probes(band.counts)
   if band.survey is some(floats) {

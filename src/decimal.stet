@@ -28,6 +28,15 @@ pub fn Decimal.as_written(given: Number) -> Decimal {
 
 pub fn Decimal.length(self) -> Size { @figures.size }
 
+// Rounds to at most `length` digits. A half goes away from 0.
+pub fn Decimal.nearest(self, length: Size) -> Decimal {
+  if length >= @length() { return self }
+
+  front = @figures[..length]
+  figures = if @figures[length] < '5' { "{front}" } else { plus_one(front) }
+  Decimal(@is_negative, figures, @exponent + @length() - length)
+}
+
 // Writes the number with an exponent only if that's shorter.
 pub fn Decimal.text(self) -> Text {
   if @figures.is_empty() { return "0" }

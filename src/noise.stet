@@ -5,6 +5,7 @@ import ./band { Band }
 import ./choice { Start }
 import ./exact
 import ./fit
+import ./hand
 import ./number { Number }
 
 // The given constants, with `zero` at these powers.
@@ -27,6 +28,11 @@ pub fn set_to_zero(band: Band, alternatives: [List<Number>], powers: [Size]) -> 
   var settled = Start.whole(alternatives, [])
   if powers.is_empty() { return settled }
   if find_start(band, alternatives, powers) is some(start) { return start }
+
+  // That may have given up too soon, where a hand table has all the zeros (rule 14).
+  if hand.find(band, powers, settled.constants) is some(constants) {
+    return Start { constants, zeros: powers }
+  }
 
   for power in smallest_first(band, powers) {
     zeros = copy settled.zeros + [power]

@@ -82,6 +82,8 @@ fn stray(text: Str, at: Size) -> Flaw {
 
 pub fn Number.digits(self) -> Size { significant_digits(@text) }
 
+pub fn total_digits(numbers: [Number]) -> Int { numbers.sum(number => number.digits()) }
+
 // Leading zeros don't count, and nor do the zeros that end a whole number such as 1200.
 fn significant_digits(text: Str) -> Size {
   (mantissa, _) = text.lower_ascii().cut('e')

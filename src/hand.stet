@@ -1,0 +1,65 @@
+// The tables that rounding by hand gives, with every constant at one same number of digits. Their
+// errors may cancel only when all are rounded at once, which the search can't see.
+
+import ./band { Band }
+import ./decimal { Decimal }
+import ./instrument
+import ./number { Number }
+import ./terms
+
+// Returns the shortest hand table, with 0 at these powers, that keeps the budget and every term
+// that matters. Returns none if there's none with fewer digits than `rival`.
+pub fn find(band: Band, zeros: [Size], rival: [Number]) -> List<Number>? {
+  digits = number.total_digits(rival)
+  written = band.given.map(constant => Decimal.as_written(constant))
+  longest = written.map(each => each.length()).max() else 0
+
+  // If one more digit changes a constant, that constant then has `length` digits. So the tables
+  // only grow, and no new one past this range is short enough.
+  for length in 1..=min(longest, digits) {
+    rounded = table_at(band.given, written, zeros, length) else continue
+    if number.total_digits(rounded) >= digits { return none }
+    if keeps_terms(band, rounded) and band.breach(rounded) is none { return rounded }
+  }
+
+  none
+}
+
+// Returns none if a constant is rounded up past the largest double.
+fn table_at(given: [Number], written: [Decimal], zeros: [Size], length: Size) -> List<Number>? {
+  var rounded = List<Number>()
+  for power, constant in given {
+    rounded.push(
+      if zeros.has(power) {
+        number.zero()
+      } else {
+        try spell(written[power].nearest(length), constant)
+      }
+    )
+  }
+
+  rounded
+}
+
+// A constant whose rounding would take more keys stays as given.
+fn spell(rounded: Decimal, given: Number) -> Number? {
+  text = rounded.text_within(given.text.size) else return given
+  number.read(text) catch flaw {
+    match flaw {
+      :not_finite => return none
+      :too_small => number.zero()
+      else => panic("a spelling that was made here {flaw.description()}")
+    }
+  }
+}
+
+fn keeps_terms(band: Band, kept: [Number]) -> Bool {
+  for power, given in band.given {
+    if instrument.stores_as_zero(kept[power], band.arithmetic)
+        and not terms.may_drop(given, power, band.counts, band.budget) {
+      return false
+    }
+  }
+
+  true
+}
