@@ -216,6 +216,16 @@ test "noise is kept if the instrument's own rounding leaves no room for its loss
   expect trimmed("16777217 0.9", 0, 2, "2", :float32, "1") == "16777217 0.9"
 }
 
+// The search for roundings that make up for these eight zeros gives up before it finds any.
+test "noise that's 0 without a size of noise is 0 with one" {
+  given = "-0.747425 0.0234297 -2.15516e-5 -1.12269e-9 5.13349e-14 1.42578e-16 -9.00735e-19 "
+    + "-2.95308e-24 4.38670e-26 9.72199e-29 -5.33160e-32 -2.91471e-35 -1.31722e-40 7.25672e-43 "
+    + "-3.68458e-45 5.71637e-51 3.47e-55 -2.40e-58 -8.19e-62 -1.97e-65 -7.98e-69 -8.48e-72 "
+    + "3.98e-75 -2.64e-78"
+  size = each("0", "7e-55")
+  expect trimmed(given, -2048, 2047, "0.05", :exact, size).ends_with(" 0".repeat(8))
+}
+
 test "the rules hold at the limits of a double and of a count" {
   given = each(
     "1.7976931348623157e308 -1.7976931348623157e308",
