@@ -12,7 +12,7 @@ import ./polynomial { evaluate }
 // The combinations multiply with each constant, and forty constants have far too many to rule out.
 // So a search gives up after this many steps, divided by the square of the number of constants:
 // each step looks at them all, and a run may need a search for each.
-const max_effort = 6_000_000
+pub const max_effort = 6_000_000
 
 data Option { number: Number, units: Integer }
 
@@ -30,12 +30,12 @@ type Fit {
 }
 
 // Returns one of each constant's spellings, or none if no combination is found to keep the budget.
-pub fn find(band: Band, alternatives: [List<Number>]) -> List<Number>? {
+pub fn find(band: Band, alternatives: [List<Number>], effort: Size = max_effort) -> List<Number>? {
   require alternatives.size > 0
 
   var fit = Fit(band, alternatives)
   var open: List<List<Span>> = [fit.options.map(each => Span { low: 0, high: each.size - 1 })]
-  for _ in 0..max_effort / alternatives.size / alternatives.size {
+  for _ in 0..effort / alternatives.size / alternatives.size {
     spans = try open.pop()
     if fit.probes.any(probe => fit.rules_out(spans, probe)) { continue }
     if fit.widest(spans) is some(power) {

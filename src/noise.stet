@@ -17,9 +17,18 @@ pub fn with_zeros(given: [Number], powers: [Size], zero: Number) -> List<Number>
   List.filled_by(given.size, power => if powers.has(power) { zero } else { given[power] })
 }
 
-// Returns a start with 0 at these powers. If they can't all be 0 within the budget, the smallest
+// Chooses a table with 0 at these powers. If they can't all be 0 within the budget, the smallest
 // terms go first. Each list in `alternatives` ends with a spelling of the given value.
-pub fn set_to_zero(band: Band, alternatives: [List<Number>], powers: [Size]) -> Start {
+pub fn trim(
+  band: Band,
+  alternatives: [List<Number>],
+  powers: [Size],
+  effort: Size = fit.max_effort,
+) -> List<Number> {
+  choice.shorten(band, alternatives, set_to_zero(band, alternatives, powers, effort))
+}
+
+fn set_to_zero(band: Band, alternatives: [List<Number>], powers: [Size], effort: Size) -> Start {
   require alternatives.size == band.given.size
   require every power, spellings in alternatives {
     spellings.last()?.value == band.given[power].value
@@ -27,7 +36,7 @@ pub fn set_to_zero(band: Band, alternatives: [List<Number>], powers: [Size]) -> 
 
   var settled = Start.whole(alternatives, [])
   if powers.is_empty() { return settled }
-  if find_start(band, alternatives, powers) is some(start) { return start }
+  if find_start(band, alternatives, powers, effort) is some(start) { return start }
 
   // That may have given up too soon, where a hand table has all the zeros (rule 14).
   if hand.find(band, powers, settled.constants) is some(constants) {
@@ -36,18 +45,18 @@ pub fn set_to_zero(band: Band, alternatives: [List<Number>], powers: [Size]) -> 
 
   for power in smallest_first(band, powers) {
     zeros = copy settled.zeros + [power]
-    if find_start(band, alternatives, zeros) is some(start) { settled = start }
+    if find_start(band, alternatives, zeros, effort) is some(start) { settled = start }
   }
 
   settled
 }
 
 // Returns none if no spellings are found that keep the budget with 0 at all these powers.
-fn find_start(band: Band, alternatives: [List<Number>], zeros: [Size]) -> Start? {
+fn find_start(band: Band, alternatives: [List<Number>], zeros: [Size], effort: Size) -> Start? {
   whole = Start.whole(alternatives, zeros)
   if band.breach(with_zeros(band.given, zeros, number.zero())) is none { return whole }
 
-  Start { constants: try fit.find(band, whole.spellings(alternatives)), zeros }
+  Start { constants: try fit.find(band, whole.spellings(alternatives), effort), zeros }
 }
 
 // Leaves out a constant that was given as 0, which has no other spelling anyway.

@@ -254,7 +254,7 @@ pub fn Sensor.has_table(self, choices: [List<Text>], chosen: [Text] = []) -> Boo
 }
 
 // Whether `--zero-below` asks for this constant to be 0, and rule 3 allows it.
-fn Sensor.is_droppable_noise(self, power: Size) -> Bool {
+pub fn Sensor.is_droppable_noise(self, power: Size) -> Bool {
   value(@constants[power]).abs() < value(@zero_below) and not @matters(power)
 }
 

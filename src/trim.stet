@@ -155,7 +155,7 @@ pub fn trim(
 
   if arithmetic is :exact {
     band = Band.exact(given, counts, limit)
-    constants = choice.shorten(band, alternatives, noise.set_to_zero(band, alternatives, noisy))
+    constants = noise.trim(band, alternatives, noisy)
     return Trimmed { constants, worst: curve.compare(given, constants, counts), untrimmed: none }
   }
 
@@ -173,7 +173,7 @@ fn trim_in_floats(
   if untrimmed.error.compare(limit) > 0 { fail Refusal.over_budget(untrimmed) }
 
   band = Band.in_floats(survey, limit)
-  constants = choice.shorten(band, alternatives, noise.set_to_zero(band, alternatives, noisy))
+  constants = noise.trim(band, alternatives, noisy)
   worst = survey.measure(constants) catch _ { panic("the search let a reading overflow") }
   if worst.error.compare(limit) > 0 { panic("the search broke the budget") }
   Trimmed { constants, worst, untrimmed }
