@@ -1,11 +1,7 @@
 # Notes
 
 ## Open questions about the spec
-- **What if noise can't be 0 without breaking rule 1, 3 or 8?** `--zero-below` is to print every
-  constant below SIZE as 0, but such a constant may matter, or the zeros may cost more than the
-  budget however the others are rounded. Those rules win, and that constant is trimmed like any
-  other. Only its row shows this, since the report gets no new line. The run isn't refused, which
-  would break rule 10.
+None.
 
 ## Rules that must always hold
 1. With all the printed constants keyed in together, no reading anywhere in my range moves by more
@@ -28,6 +24,8 @@
 13. A file whose numbered names are out of step (README.md) never gives a table.
 14. My table never has more digits than a hand table (README.md) that keeps the budget and every
     term that matters.
+15. If the run without `--zero-below` prints `0` for all the noise whose own term is within the
+    budget, so does the run with it.
 
 ## Other rules
 - A constant, and the budget, mean the double that strtod makes of the text. So 10000000.00000000093
@@ -78,9 +76,10 @@
 - Where no budget of six digits would do, the message says
   `needs a budget above 1.79769e308 at raw count N`, with exit code 4.
 - A constant is noise if its double, without its sign, is below SIZE's. Noise is printed as `0`,
-  unless that would break rule 1, 3 or 8. Other constants are rounded to make up for the zeros, if
-  that's what it takes. The search for such roundings has a fixed number of steps, so a curve of
-  dozens of constants may keep noise that some table could do without.
+  unless that would break rule 1, 3 or 8. Then it's trimmed like any other constant, with no message
+  or refusal. Other constants are rounded to make up for the zeros, if that's what it takes. The
+  search for such roundings has a fixed number of steps, so a curve of dozens of constants may keep
+  noise that some table could do without.
 - If the noise can't all be 0, it's tried from the smallest term to the largest, at the count that's
   furthest from 0. A tie goes to the lower power.
 - SIZE is read as the budget is, just after it and before the file. A good SIZE never changes

@@ -25,31 +25,40 @@ pub fn trim(
   powers: [Size],
   effort: Size = fit.max_effort,
 ) -> List<Number> {
-  choice.shorten(band, alternatives, set_to_zero(band, alternatives, powers, effort))
-}
-
-fn set_to_zero(band: Band, alternatives: [List<Number>], powers: [Size], effort: Size) -> Start {
   require alternatives.size == band.given.size
   require every power, spellings in alternatives {
     spellings.last()?.value == band.given[power].value
   }
 
-  var settled = Start.whole(alternatives, [])
-  if powers.is_empty() { return settled }
-  if find_start(band, alternatives, powers, effort) is some(start) { return start }
-
-  // That may have given up too soon, where a hand table has all the zeros (rule 14).
-  if hand.find(band, powers, settled.constants) is some(constants) {
-    return Start { constants, zeros: powers }
+  whole = Start.whole(alternatives, [])
+  if powers.is_empty() { return choice.shorten(band, alternatives, whole) }
+  if find_start(band, alternatives, powers, effort) is some(start) {
+    return choice.shorten(band, alternatives, start)
   }
 
+  // That may have given up too soon. A hand table may still have all the zeros (rule 14), and so
+  // may the table that a run without the option prints (rule 15).
+  if hand.find(band, powers, whole.constants) is some(constants) {
+    return choice.shorten(band, alternatives, Start { constants, zeros: powers })
+  }
+
+  usual = choice.shorten(band, alternatives, whole)
+  if are_zero(usual, powers) { return usual }
+
+  var settled = Start { constants: usual, zeros: [] }
   for power in smallest_first(band, powers) {
     zeros = copy settled.zeros + [power]
-    if find_start(band, alternatives, zeros, effort) is some(start) { settled = start }
+    if find_start(band, alternatives, zeros, effort) is some(start) {
+      settled = start
+    } else if are_zero(usual, zeros) {
+      settled = Start { constants: usual, zeros }
+    }
   }
 
-  settled
+  if settled.zeros.is_empty() { usual } else { choice.shorten(band, alternatives, settled) }
 }
+
+fn are_zero(kept: [Number], powers: [Size]) -> Bool { powers.all(power => kept[power].text == "0") }
 
 // Returns none if no spellings are found that keep the budget with 0 at all these powers.
 fn find_start(band: Band, alternatives: [List<Number>], zeros: [Size], effort: Size) -> Start? {
