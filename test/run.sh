@@ -65,6 +65,24 @@ for kind in exact float32 float32-fused; do
   expect_zeros 1 -12.503 "$kind"
 done
 
+# These budgets are close to what the floats cost by themselves, so hundreds of tables come within a
+# hair of making room for the noise.
+expect_prompt_table() {
+  budget=$1
+  shift
+  for value; do echo "c$((power += 1)) = $value"; done > close
+  expect_exit 0 timeout 30 "$PROGRAM" close --from -8388608 --to 8388607 --budget "$budget" \
+    --arithmetic float32 --zero-below 1e-12
+}
+
+power=0
+expect_prompt_table 9e-7 9.806634312661119 1.2260191809601298e-09 1.631716962638317e-20 \
+  -8.241616538564973e-28 1.0536008800129825e-34 -3.2914744369861305e-41
+expect_text out '99 given, 14 kept'
+expect_prompt_table 1e-7 1.0000106474708657 -4.540659612791099e-15 2.4340230641228288e-21 \
+  4.599153447911681e-28 1.972344125753378e-35 5.840337005647688e-42
+expect_text out '98 given, 12 kept'
+
 printf 'offset = 1.23456\ngain = 0.5O0001\n' > slip
 expect_exit 1 "$PROGRAM" slip --from 0 --to 1000 --budget 0.01
 expect_text err 'constant gain'
