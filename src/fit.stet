@@ -14,6 +14,9 @@ import ./polynomial { evaluate }
 // each step looks at them all, and a run may need a search for each.
 pub const max_effort = 6_000_000
 
+// In floats, checking a combination means a visit to every count, which can take half a second.
+const max_surveys = 4
+
 data Option { number: Number, units: Integer }
 
 // The options that are still open to one constant, with both ends included.
@@ -32,6 +35,7 @@ type Fit {
 // Returns one of each constant's spellings, or none if no combination is found to keep the budget.
 pub fn find(band: Band, alternatives: [List<Number>], effort: Size = max_effort) -> List<Number>? {
   require alternatives.size > 0
+  claim if band.arithmetic is not :exact { Band.breach.calls.size <= max_surveys }
 
   var fit = Fit(band, alternatives)
   var open: List<List<Span>> = [fit.options.map(each => Span { low: 0, high: each.size - 1 })]
