@@ -78,8 +78,8 @@ None.
 - A constant is noise if its double, without its sign, is below SIZE's. Noise is printed as `0`,
   unless that would break rule 1, 3 or 8. Then it's trimmed like any other constant, with no message
   or refusal. Other constants are rounded to make up for the zeros, if that's what it takes. The
-  search for such roundings has a fixed number of steps, so a curve of dozens of constants may keep
-  noise that some table could do without.
+  search for such roundings has fixed limits (README.md), so it may keep noise that some table could
+  do without.
 - If the noise can't all be 0, it's tried from the smallest term to the largest, at the count that's
   furthest from 0. A tie goes to the lower power.
 - SIZE is read as the budget is, just after it and before the file. A good SIZE never changes

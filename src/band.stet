@@ -44,6 +44,20 @@ pub fn Band.breach(self, kept: [Number]) -> Int? {
   if worst.error.compare(@budget) > 0 { worst.count } else { none }
 }
 
+// In floats, finds most breaches in a small part of the time. None doesn't mean that there isn't
+// one.
+pub fn Band.glance(self, kept: [Number]) -> Int? {
+  claim if result is not none { not @holds(kept) }
+
+  (try @survey).glance(kept, @budget)
+}
+
+pub fn Band.allows(self, kept: [Number]) -> Bool {
+  claim result == @holds(kept)
+
+  @glance(kept) is none and @breach(kept) is none
+}
+
 // The most that a constant is multiplied by in the range, without its sign.
 pub fn Band.weight(self, power: Size) -> Integer {
   furthest = if i128(@counts.first) + @counts.last < 0 { @counts.first } else { @counts.last }

@@ -14,8 +14,10 @@ import ./polynomial { evaluate }
 // each step looks at them all, and a run may need a search for each.
 pub const max_effort = 6_000_000
 
-// In floats, checking a combination means a visit to every count, which can take half a second.
+// In floats, it also gives up after this many visits to every count, which can each take half a
+// second, or once its glances have found this many probes, which slow down every later step.
 const max_surveys = 4
+const max_probes = 200
 
 data Option { number: Number, units: Integer }
 
@@ -39,6 +41,7 @@ pub fn find(band: Band, alternatives: [List<Number>], effort: Size = max_effort)
 
   var fit = Fit(band, alternatives)
   var open: List<List<Span>> = [fit.options.map(each => Span { low: 0, high: each.size - 1 })]
+  var surveys = 0
   for _ in 0..effort / alternatives.size / alternatives.size {
     spans = try open.pop()
     if fit.probes.any(probe => fit.rules_out(spans, probe)) { continue }
@@ -53,6 +56,16 @@ pub fn find(band: Band, alternatives: [List<Number>], effort: Size = max_effort)
     }
 
     kept = List.filled_by(spans.size, power => fit.options[power][spans[power].low].number)
+    if band.arithmetic is not :exact {
+      if surveys == max_surveys or fit.probes.size > max_probes { break }
+      if band.glance(kept) is some(count) {
+        fit.add_probe(count)
+        continue
+      }
+
+      surveys += 1
+    }
+
     fit.add_probe(band.breach(kept) else return kept)
   }
 

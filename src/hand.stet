@@ -19,7 +19,7 @@ pub fn find(band: Band, zeros: [Size], rival: [Number]) -> List<Number>? {
   for length in 1..=min(longest, digits) {
     rounded = table_at(band.given, written, zeros, length) else continue
     if number.total_digits(rounded) >= digits { return none }
-    if keeps_terms(band, rounded) and band.breach(rounded) is none { return rounded }
+    if keeps_terms(band, rounded) and band.allows(rounded) { return rounded }
   }
 
   none

@@ -63,7 +63,7 @@ fn are_zero(kept: [Number], powers: [Size]) -> Bool { powers.all(power => kept[p
 // Returns none if no spellings are found that keep the budget with 0 at all these powers.
 fn find_start(band: Band, alternatives: [List<Number>], zeros: [Size], effort: Size) -> Start? {
   whole = Start.whole(alternatives, zeros)
-  if band.breach(with_zeros(band.given, zeros, number.zero())) is none { return whole }
+  if band.allows(with_zeros(band.given, zeros, number.zero())) { return whole }
 
   Start { constants: try fit.find(band, whole.spellings(alternatives), effort), zeros }
 }

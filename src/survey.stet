@@ -14,6 +14,10 @@ import ./polynomial { evaluate, height }
 // terms, which is well below a float's rounding. That affects the speed, and never the answer.
 const halvings = 16
 
+// A glance first looks at one chord in this many, which shows nine in ten of the breaches that it
+// finds. The number is odd, so that those counts differ in more of their bits.
+const sparse_stride = 15
+
 // The given curve over a range, ready for any number of comparisons.
 pub type Survey {
   pub readonly given: List<Number>,
@@ -96,6 +100,42 @@ pub fn Survey.measure(self, kept: [Number]) -> Worst fails Overflow {
     :overflow(count) => fail Overflow { count }
     :within => panic("the known error is above the limit")
   }
+}
+
+// Looks at just a few counts, and returns one at which these constants break the limit. None says
+// nothing about the other counts.
+pub fn Survey.glance(self, kept: [Number], limit: Integer) -> Int? {
+  claim if result is not none {
+    not curve.is_within_budget(@given, kept, @counts, limit.value(), @arithmetic)
+  }
+
+  @worst_sample(kept, limit, sparse_stride) else @worst_sample(kept, limit, 1)
+}
+
+// Of the counts that end every `stride`th chord, returns the one that's furthest above the limit.
+fn Survey.worst_sample(self, kept: [Number], limit: Integer, stride: Size) -> Int? {
+  require stride > 0
+  claim if result is some(count) {
+    @counts.first <= count <= @counts.last
+      and not curve.is_within_at(@given, kept, count, @arithmetic, limit.value())
+  }
+
+  stored = kept.map(constant => instrument.store(constant))
+  var worst: Int? = none, most = copy limit
+  for at in 0..@chords.size by stride {
+    line = @chords[at]
+    count = line.counts.last
+    reading = F64(instrument.read(stored, count, @arithmetic))
+    if line.is_near(reading, count, line.room(most)) { continue }
+
+    error = @error_at(stored, count) else return count
+    if error.compare(most) > 0 {
+      worst = count
+      most = error
+    }
+  }
+
+  worst
 }
 
 // Compares every reading from these constants with the given curve.

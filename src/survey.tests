@@ -50,3 +50,12 @@ test "a survey finds what the plain model does, however long its chords are" (se
   expect survey.check(kept, error.sub_int(1)) == :above(Worst { error, count })
   expect survey.check(kept, error) == :within
 }
+
+// Only 16777217 is misread, by 1.
+test "a glance finds a breach at the end of a chord, and may miss one elsewhere" {
+  line = numbers("0 1")
+  counts = Counts { first: 16_777_210, last: 16_777_218 }
+  expect Survey(line, counts, :float32).glance(line, exact.units(0.5)) == 16_777_217
+  expect Survey(line, counts, :float32).glance(line, exact.units(1.0)) is none
+  expect Survey(line, counts, :float32, 0).glance(line, exact.units(0.5)) is none
+}
