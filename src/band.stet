@@ -5,6 +5,7 @@ import ./curve { Counts }
 import ./instrument { Arithmetic }
 import ./number { Number }
 import ./survey { Survey }
+import ./terms
 
 pub type Band {
   pub readonly given: List<Number>,
@@ -32,9 +33,28 @@ pub spec fn Band.holds(self, kept: [Number]) -> Bool {
   curve.is_within_budget(@given, kept, @counts, @budget.value(), @arithmetic)
 }
 
+// The spelling is no longer to key in than the given one, and doesn't lose a term that matters.
+pub spec fn Band.may_spell(self, power: Int, spelling: Number) -> Bool {
+  0 <= power < @given.size
+    and spelling.text.size <= @given[power].text.size
+    and not (instrument.stores_as_zero(spelling, @arithmetic)
+      and terms.matters(@given[power], power, @counts, @budget.value()))
+}
+
+pub spec fn Band.is_table(self, kept: [Number]) -> Bool {
+  kept.size == @given.size and every power, each in kept { @may_spell(power, each) }
+}
+
+pub spec fn Band.may_offer(self, alternatives: [List<Number>]) -> Bool {
+  alternatives.size == @given.size and every power, spellings in alternatives {
+    every each in spellings { @may_spell(power, each) }
+  }
+}
+
 // Returns a count at which these constants would break the budget, if there is one.
 pub fn Band.breach(self, kept: [Number]) -> Int? {
   claim (result is none) == @holds(kept)
+  claim if result is some(count) { @counts.first <= count <= @counts.last }
 
   worst = match @survey {
     some(floats) => floats.measure(kept) catch overflow { return overflow.count }

@@ -14,17 +14,30 @@ const probe_spans = 32
 // Constants that keep the budget together. Those at the powers in `zeros` have to stay 0.
 pub data Start { constants: List<Number>, zeros: List<Size> }
 
-// Starts from each constant's last spelling, which has the given value, or from 0 at these powers.
-pub fn Start.whole(alternatives: [List<Number>], zeros: [Size]) -> Start {
-  constants = List.filled_by(alternatives.size, power => {
-    if zeros.has(power) { number.zero() } else { alternatives[power][alternatives[power].size - 1] }
-  })
+pub spec fn Start.suits(self, band: Band) -> Bool {
+  band.is_table(@constants) and number.are_zero_at(@constants, @zeros)
+}
 
-  Start { constants, zeros }
+// Any one spelling with fewer digits would break the budget.
+pub spec fn is_trimmed(kept: [Number], band: Band, alternatives: [List<Number>]) -> Bool {
+  band.is_table(kept)
+    and alternatives.size == kept.size
+    and every power, spellings in alternatives {
+      every each in spellings {
+        if each.digits() < kept[power].digits() { not band.holds(kept.with_item_at(power, each)) }
+      }
+    }
 }
 
 // Lists the spellings that the search may use. The start's own come last.
 pub fn Start.spellings(self, alternatives: [List<Number>]) -> List<List<Number>> {
+  claim result.size == alternatives.size and every power, spellings in result {
+    (every each in spellings {
+      identical(each, @constants[power])
+        or (not @zeros.has(power) and is_among(each, alternatives[power]))
+    }) and (@zeros.has(power) or every each in alternatives[power] { is_among(each, spellings) })
+  }
+
   List.filled_by(alternatives.size, power => {
     if @zeros.has(power) {
       [@constants[power]]
@@ -34,20 +47,35 @@ pub fn Start.spellings(self, alternatives: [List<Number>]) -> List<List<Number>>
   })
 }
 
+spec fn is_among(spelling: Number, spellings: [Number]) -> Bool {
+  any each in spellings { identical(each, spelling) }
+}
+
 // Sorting moves `last` to the end, and leaves the rest in order.
 fn ending_with(take spellings: List<Number>, last: Number) -> List<Number> {
+  claim every each in result { identical(each, last) or is_among(each, old spellings) }
+  claim every each in old spellings { is_among(each, result) }
+
   if not spellings.any(each => each.text == last.text) { spellings.push(last) }
   spellings.sorted_by(each => each.text == last.text)
 }
 
 // The search never adds to its start's digits, so the answer has no more than any hand table.
 pub fn shorten(band: Band, alternatives: [List<Number>], start: Start) -> List<Number> {
+  proved require band.may_offer(alternatives) and start.suits(band)
+  claim is_trimmed(result, band, alternatives) and number.are_zero_at(result, start.zeros)
+  claim if band.arithmetic is :exact { band.holds(result) }
+
   kept = search_from(band, alternatives, start)
   constants = hand.find(band, start.zeros, kept) else return kept
   search_from(band, alternatives, Start { ..start, constants })
 }
 
 fn search_from(band: Band, alternatives: [List<Number>], start: Start) -> List<Number> {
+  proved require band.may_offer(alternatives) and start.suits(band)
+  claim is_trimmed(result, band, alternatives) and number.are_zero_at(result, start.zeros)
+  claim if band.arithmetic is :exact { band.holds(result) }
+
   spellings = start.spellings(alternatives)
   var probes = first_probes(band.counts)
   if band.survey is some(floats) {

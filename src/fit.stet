@@ -8,6 +8,7 @@ import ./exact
 import ./instrument
 import ./number { Number }
 import ./polynomial { evaluate }
+import ./search
 
 // The combinations multiply with each constant, and forty constants have far too many to rule out.
 // So a search gives up after this many steps, divided by the square of the number of constants:
@@ -37,6 +38,7 @@ type Fit {
 // Returns one of each constant's spellings, or none if no combination is found to keep the budget.
 pub fn find(band: Band, alternatives: [List<Number>], effort: Size = max_effort) -> List<Number>? {
   require alternatives.size > 0
+  claim if result is some(found) { search.are_among(found, alternatives) }
   claim if band.arithmetic is not :exact { Band.breach.calls.size <= max_surveys }
 
   var fit = Fit(band, alternatives)
@@ -55,7 +57,7 @@ pub fn find(band: Band, alternatives: [List<Number>], effort: Size = max_effort)
       continue
     }
 
-    kept = List.filled_by(spans.size, power => fit.options[power][spans[power].low].number)
+    kept = List.filled_by(fit.options.size, power => fit.options[power][spans[power].low].number)
     if band.arithmetic is not :exact {
       if surveys == max_surveys or fit.probes.size > max_probes { break }
       if band.glance(kept) is some(count) {
@@ -74,6 +76,12 @@ pub fn find(band: Band, alternatives: [List<Number>], effort: Size = max_effort)
 
 // A spelling that's stored as infinite is left out, since it gives no finite reading.
 fn Fit.new(band: Band, alternatives: [List<Number>]) -> Fit {
+  claim result.options.size == alternatives.size and every power, options in result.options {
+    every option in options {
+      any each in alternatives[power] { identical(each, option.number) }
+    }
+  }
+
   options = alternatives.map(spellings => {
     spellings
       .filter(number => band.arithmetic is :exact or instrument.store(number).is_finite())

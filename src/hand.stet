@@ -10,6 +10,10 @@ import ./terms
 // Returns the shortest hand table, with 0 at these powers, that keeps the budget and every term
 // that matters. Returns none if there's none with fewer digits than `rival`.
 pub fn find(band: Band, zeros: [Size], rival: [Number]) -> List<Number>? {
+  claim if result is some(found) {
+    band.holds(found) and band.is_table(found) and number.are_zero_at(found, zeros)
+  }
+
   digits = number.total_digits(rival)
   written = band.given.map(constant => Decimal.as_written(constant))
   longest = written.map(each => each.length()).max() else 0
@@ -27,6 +31,12 @@ pub fn find(band: Band, zeros: [Size], rival: [Number]) -> List<Number>? {
 
 // Returns none if a constant is rounded up past the largest double.
 fn table_at(given: [Number], written: [Decimal], zeros: [Size], length: Size) -> List<Number>? {
+  claim if result is some(found) {
+    found.size == given.size
+      and number.are_zero_at(found, zeros)
+      and every power, each in found { each.text.size <= given[power].text.size }
+  }
+
   var rounded = List<Number>()
   for power, constant in given {
     rounded.push(
@@ -43,6 +53,8 @@ fn table_at(given: [Number], written: [Decimal], zeros: [Size], length: Size) ->
 
 // A constant whose rounding would take more keys stays as given.
 fn spell(rounded: Decimal, given: Number) -> Number? {
+  claim if result is some(found) { found.text.size <= given.text.size }
+
   text = rounded.text_within(given.text.size) else return given
   number.read(text) catch flaw {
     match flaw {
@@ -54,6 +66,11 @@ fn spell(rounded: Decimal, given: Number) -> Number? {
 }
 
 fn keeps_terms(band: Band, kept: [Number]) -> Bool {
+  require kept.size == band.given.size
+  claim if result {
+    terms.are_kept(band.given, kept, band.counts, band.budget.value(), band.arithmetic)
+  }
+
   for power, given in band.given {
     if instrument.stores_as_zero(kept[power], band.arithmetic)
         and not terms.may_drop(given, power, band.counts, band.budget) {

@@ -1,4 +1,4 @@
-// Sets a fit's leftover noise to 0 ahead of the search, as far as the budget allows.
+// Trims a curve with a fit's leftover noise at 0, as far as the budget allows.
 
 import big { Integer }
 import ./band { Band }
@@ -7,6 +7,7 @@ import ./exact
 import ./fit
 import ./hand
 import ./number { Number }
+import ./terms
 
 // The given constants, with `zero` at these powers.
 pub fn with_zeros(given: [Number], powers: [Size], zero: Number) -> List<Number> {
@@ -30,9 +31,26 @@ pub fn trim(
     spellings.last()?.value == band.given[power].value
   }
 
-  whole = Start.whole(alternatives, [])
+  proved require band.may_offer(alternatives) and may_be_zero(band, powers)
+  claim choice.is_trimmed(result, band, alternatives)
+  claim if band.arithmetic is :exact { band.holds(result) }
+  claim if powers.is_empty() {
+    every choice.shorten(_, offered, start) returned _ { is_usual(offered, start, alternatives) }
+  }
+
+  claim any number.zero() returned zero {
+    if band.holds(with_zeros(band.given, powers, zero)) { number.are_zero_at(result, powers) }
+  }
+
+  // Rule 15. Noise is kept only if the usual trimming was tried, and kept some too.
+  claim number.are_zero_at(result, powers) or any choice.shorten(_, offered, start) returned usual {
+    is_usual(offered, start, alternatives) and not number.are_zero_at(usual, powers)
+  }
+
+  zero = number.zero()
+  whole = Start { constants: untrimmed(alternatives), zeros: [] }
   if powers.is_empty() { return choice.shorten(band, alternatives, whole) }
-  if find_start(band, alternatives, powers, effort) is some(start) {
+  if find_start(band, alternatives, powers, zero, effort) is some(start) {
     return choice.shorten(band, alternatives, start)
   }
 
@@ -47,8 +65,10 @@ pub fn trim(
 
   var settled = Start { constants: usual, zeros: [] }
   for power in smallest_first(band, powers) {
+    invariant settled.suits(band) and every each in settled.zeros { powers.has(each) }
+
     zeros = copy settled.zeros + [power]
-    if find_start(band, alternatives, zeros, effort) is some(start) {
+    if find_start(band, alternatives, zeros, zero, effort) is some(start) {
       settled = start
     } else if are_zero(usual, zeros) {
       settled = Start { constants: usual, zeros }
@@ -58,12 +78,49 @@ pub fn trim(
   if settled.zeros.is_empty() { usual } else { choice.shorten(band, alternatives, settled) }
 }
 
-fn are_zero(kept: [Number], powers: [Size]) -> Bool { powers.all(power => kept[power].text == "0") }
+// This is how a run without noise is trimmed: with every spelling, and from the given values.
+spec fn is_usual(offered: [List<Number>], start: Start, alternatives: [List<Number>]) -> Bool {
+  identical(offered, alternatives)
+    and start.zeros.is_empty()
+    and start.constants.size == alternatives.size
+    and every power, constant in start.constants {
+      identical(some(constant), alternatives[power].last())
+    }
+}
+
+pub spec fn may_be_zero(band: Band, powers: [Size]) -> Bool {
+  every power in powers {
+    power < band.given.size
+      and not terms.matters(band.given[power], power, band.counts, band.budget.value())
+  }
+}
+
+fn untrimmed(alternatives: [List<Number>]) -> List<Number> {
+  alternatives.map(spellings => spellings[spellings.size - 1])
+}
+
+fn are_zero(kept: [Number], powers: [Size]) -> Bool {
+  require every power in powers { power < kept.size }
+  claim result == number.are_zero_at(kept, powers)
+
+  powers.all(power => kept[power].text == "0")
+}
 
 // Returns none if no spellings are found that keep the budget with 0 at all these powers.
-fn find_start(band: Band, alternatives: [List<Number>], zeros: [Size], effort: Size) -> Start? {
-  whole = Start.whole(alternatives, zeros)
-  if band.allows(with_zeros(band.given, zeros, number.zero())) { return whole }
+fn find_start(
+  band: Band,
+  alternatives: [List<Number>],
+  zeros: [Size],
+  zero: Number,
+  effort: Size,
+) -> Start? {
+  proved require band.may_offer(alternatives) and may_be_zero(band, zeros)
+  proved require zero.text == "0" and zero.digits() == 0
+  claim if band.holds(with_zeros(band.given, zeros, zero)) { result is not none }
+  claim if result is some(start) { start.suits(band) and start.zeros == zeros }
+
+  whole = Start { constants: with_zeros(untrimmed(alternatives), zeros, zero), zeros }
+  if band.allows(with_zeros(band.given, zeros, zero)) { return whole }
 
   Start { constants: try fit.find(band, whole.spellings(alternatives), effort), zeros }
 }

@@ -74,6 +74,12 @@ pub fn zero() -> Number {
   read("0") catch flaw { panic("0 {flaw.description()}") }
 }
 
+pub spec fn are_zero_at(numbers: [Number], places: [Size]) -> Bool {
+  every at, each in numbers {
+    if places.has(at) { each.text == "0" and each.digits() == 0 }
+  }
+}
+
 // Everything before `at` is ASCII, so it counts both bytes and characters.
 fn stray(text: Str, at: Size) -> Flaw {
   (character, _) = text.bytes.decode_char(at) else panic("a character starts after ASCII text")

@@ -123,6 +123,12 @@ fn Survey.worst_sample(self, kept: [Number], limit: Integer, stride: Size) -> In
   stored = kept.map(constant => instrument.store(constant))
   var worst: Int? = none, most = copy limit
   for at in 0..@chords.size by stride {
+    invariant limit.value() <= most.value()
+    invariant if worst is some(found) {
+      @counts.first <= found <= @counts.last
+        and not curve.is_within_at(@given, kept, found, @arithmetic, limit.value())
+    }
+
     line = @chords[at]
     count = line.counts.last
     reading = F64(instrument.read(stored, count, @arithmetic))

@@ -2,7 +2,6 @@
 
 import big { Integer }
 import ./band { Band }
-import ./choice
 import ./curve { Counts, Worst, is_within_budget }
 import ./exact
 import ./instrument { Arithmetic }
@@ -143,9 +142,9 @@ pub fn trim(
     }
   }
 
-  // Rule 11. With no constant below the size, none is set to 0 ahead of the search.
+  // Rule 11. With no constant below the size, the curve is trimmed as one without noise.
   claim if every constant in given { constant.value.abs() >= zero_below.value } {
-    every choice.shorten(_, _, start) returned _ { start.zeros.is_empty() }
+    every noise.trim(_, _, powers, _) returned _ { powers.is_empty() }
   }
 
   limit = exact.units(budget.value)
@@ -169,11 +168,13 @@ fn trim_in_floats(
   noisy: [Size],
   limit: Integer,
 ) -> Trimmed {
+  proved require Band.in_floats(survey, limit).may_offer(alternatives)
+  proved require noise.may_be_zero(Band.in_floats(survey, limit), noisy)
+
   untrimmed = survey.measure(survey.given) catch overflow { fail Refusal.overflow(overflow.count) }
   if untrimmed.error.compare(limit) > 0 { fail Refusal.over_budget(untrimmed) }
 
-  band = Band.in_floats(survey, limit)
-  constants = noise.trim(band, alternatives, noisy)
+  constants = noise.trim(Band.in_floats(survey, limit), alternatives, noisy)
   worst = survey.measure(constants) catch _ { panic("the search let a reading overflow") }
   if worst.error.compare(limit) > 0 { panic("the search broke the budget") }
   Trimmed { constants, worst, untrimmed }

@@ -1,4 +1,5 @@
 import random
+import ./choice
 import ./drawn as inherited
 import ./number
 import ./plain { Sensor }
