@@ -1,6 +1,6 @@
 #!/usr/bin/env python3
-# Times the built program, $PROGRAM, on lines whose noise is about the size of a float's rounding, on
-# a 24-bit converter. Each budget is at or just above the one that's said to be needed, which is
+# Times the built program, $PROGRAM, on lines whose noise is about the size of a float's rounding,
+# on a 24-bit converter. Each budget is at or just above the one that's said to be needed, which is
 # where --zero-below has the most tables to try.
 import os
 import random
