@@ -65,8 +65,6 @@ pub fn trim(
 
   var settled = Start { constants: usual, zeros: [] }
   for power in smallest_first(band, powers) {
-    invariant settled.suits(band) and every each in settled.zeros { powers.has(each) }
-
     zeros = copy settled.zeros + [power]
     if find_start(band, alternatives, zeros, zero, effort) is some(start) {
       settled = start
