@@ -42,7 +42,7 @@ pub fn trim(
     if band.holds(with_zeros(band.given, powers, zero)) { number.are_zero_at(result, powers) }
   }
 
-  // Rule 15. Noise is kept only if the usual trimming was tried, and kept some too.
+  // Rule 9. Noise is kept only if the usual trimming was tried, and kept some too.
   claim number.are_zero_at(result, powers) or any choice.shorten(_, offered, start) returned usual {
     is_usual(offered, start, alternatives) and not number.are_zero_at(usual, powers)
   }
@@ -54,8 +54,8 @@ pub fn trim(
     return choice.shorten(band, alternatives, start)
   }
 
-  // That may have given up too soon. A hand table may still have all the zeros (rule 14), and so
-  // may the table that a run without the option prints (rule 15).
+  // That may have given up too soon. A hand table may still have all the zeros (rule 6), and so
+  // may the table that a run without the option prints (rule 9).
   if hand.find(band, powers, whole.constants) is some(constants) {
     return choice.shorten(band, alternatives, Start { constants, zeros: powers })
   }

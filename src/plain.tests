@@ -169,7 +169,7 @@ pub fn Sensor.worst(self, keyed_in: [Text]) -> (Integer, Int) {
   worst
 }
 
-// Rules 1 and 8.
+// Rule 1.
 pub fn Sensor.keeps_budget(self, keyed_in: [Text]) -> Bool {
   (given, kept) = (all_exactly(@constants), all_exactly(keyed_in))
   budget = exactly(@budget)
@@ -228,7 +228,7 @@ pub fn Sensor.missed_cuts(self, keyed_in: [Text]) -> List<Text> {
   missed
 }
 
-// Rule 14. Lists each hand table that has fewer digits, and keeps rules 1, 3 and 8.
+// Rule 6. Lists each hand table that has fewer digits, and keeps rules 1 and 3.
 pub fn Sensor.shorter_by_hand(self, keyed_in: [Text]) -> List<Text> {
   var shorter = List<Text>()
   for length in 1..=(@constants.map(text => text.size).max() else 0) {
@@ -247,7 +247,7 @@ pub fn Sensor.shorter_by_hand(self, keyed_in: [Text]) -> List<Text> {
   shorter
 }
 
-// Whether any combination of these texts, one for each constant, keeps rules 1, 3 and 8.
+// Whether any combination of these texts, one for each constant, keeps rules 1 and 3.
 pub fn Sensor.has_table(self, choices: [List<Text>], chosen: [Text] = []) -> Bool {
   if chosen.size == choices.size { return @keeps_budget(chosen) and @keeps_terms(chosen) }
   choices[chosen.size].any(text => @has_table(choices, chosen + [text]))

@@ -23,7 +23,7 @@ pub type Refusal =
   | overflow(count: Int)
   | over_budget(untrimmed: Worst)
 
-// Rules 1 to 3, 8 and 9 of NOTES.md.
+// Rules 1 to 3 of NOTES.md.
 pub spec fn keeps_rules(
   trimmed: Trimmed,
   given: [Number],
@@ -73,7 +73,7 @@ pub spec fn is_first_refusal(
   }
 }
 
-// Rule 10. With a budget that allows the untrimmed error, no refusal at all is left.
+// Rule 8. With a budget that allows the untrimmed error, no refusal at all is left.
 pub proof fn enough_budget_is_accepted(
   given: [Number],
   counts: Counts,
@@ -142,7 +142,7 @@ pub fn trim(
     }
   }
 
-  // Rule 11. With no constant below the size, the curve is trimmed as one without noise.
+  // Rule 9. With no constant below the size, the curve is trimmed as one without noise.
   claim if every constant in given { constant.value.abs() >= zero_below.value } {
     every noise.trim(_, _, powers, _) returned _ { powers.is_empty() }
   }
