@@ -11,12 +11,21 @@ fn with_tool(scene: fn()) {
   scenarios.run(main, autostart: false, files: [("probe", probe)], scene)
 }
 
+// Expects the command to print just this, and to succeed.
+fn expect_output(command: Str, input: Str, output: Str) {
+  with_tool(() => {
+    expect run_command(command, input: input) == CommandResult { stdout: output }
+  })
+}
+
 fn failure(exit_code: u8, message: Str) -> CommandResult {
   CommandResult { exit_code, stderr: "trimcal: {message}\n" }
 }
 
 test "the table has each constant, and the worst error with its place" with scenarios {
-  expected = """
+  command = "probe --from 0 --to 65535 --budget 0.01"
+  input = ""
+  expect_output(command, input, """
     constant  term  given        digits  trimmed  digits
     offset    1     5.0012345         8  5             1
     gain      x     0.010000123       8  0.01          1
@@ -27,11 +36,7 @@ test "the table has each constant, and the worst error with its place" with scen
     Budget:       0.01 at every raw count from 0 to 65535
     Worst error:  0.00932345 at raw count 65535
 
-    """
-  with_tool(() => {
-    expect run_command("probe --from 0 --to 65535 --budget 0.01")
-      == CommandResult { stdout: expected }
-  })
+    """)
 }
 
 test "constants may come from standard input, and counts may be negative" with scenarios {
@@ -41,8 +46,10 @@ test "constants may come from standard input, and counts may be negative" with s
   })
 }
 
-test "a constant that saves no digit keeps its own, in fewer keys if it can" with scenarios {
-  whole = """
+test "a constant that saves no digit keeps its own" with scenarios {
+  command = "- --from 0 --to 1 --budget 0.5"
+  input = "a = 9007199254740993\n"
+  expect_output(command, input, """
     constant  term  given             digits  trimmed           digits
     a         1     9007199254740993      16  9007199254740993      16
 
@@ -50,9 +57,13 @@ test "a constant that saves no digit keeps its own, in fewer keys if it can" wit
     Budget:       0.5 at every raw count from 0 to 1
     Worst error:  0 at raw count 0
 
-    """
+    """)
+}
+
+test "a constant that saves no digit may still lose keys" with scenarios {
+  command = "- --from 0 --to 255 --budget 0"
   input = "offset = 3.0000000000000005e-01\ngain = 0.10000000000000001\n"
-  fewer_keys = """
+  expect_output(command, input, """
     constant  term  given                   digits  trimmed              digits
     offset    1     3.0000000000000005e-01      17  0.30000000000000005      17
     gain      x     0.10000000000000001         17  0.1                       1
@@ -61,13 +72,7 @@ test "a constant that saves no digit keeps its own, in fewer keys if it can" wit
     Budget:       0 at every raw count from 0 to 255
     Worst error:  0 at raw count 0
 
-    """
-  with_tool(() => {
-    expect run_command("- --from 0 --to 1 --budget 0.5", input: "a = 9007199254740993\n")
-      == CommandResult { stdout: whole }
-    expect run_command("- --from 0 --to 255 --budget 0", input: input)
-      == CommandResult { stdout: fewer_keys }
-  })
+    """)
 }
 
 test "a bad constant is refused by name, with no table" with scenarios {
@@ -120,8 +125,9 @@ test "a name with nothing that can be seen is refused as a missing one" with sce
 }
 
 test "a name may have anything between its first and last characters" with scenarios {
+  command = "- --from 0 --to 100 --budget 0"
   input = "Zero offset (kPa) = 1.5\nc[1] = 0.25\nα₂ = 0\n_x^3 = 0\n4th-order = 0\n"
-  expected = """
+  expect_output(command, input, """
     constant           term  given  digits  trimmed  digits
     Zero offset (kPa)  1     1.5         2  1.5           2
     c[1]               x     0.25        2  0.25          2
@@ -133,11 +139,7 @@ test "a name may have anything between its first and last characters" with scena
     Budget:       0 at every raw count from 0 to 100
     Worst error:  0 at raw count 0
 
-    """
-  with_tool(() => {
-    expect run_command("- --from 0 --to 100 --budget 0", input: input)
-      == CommandResult { stdout: expected }
-  })
+    """)
 }
 
 test "numbered names that skip a power, or run backward, are refused" with scenarios {
@@ -154,8 +156,9 @@ test "numbered names that skip a power, or run backward, are refused" with scena
 }
 
 test "numbered names may start anywhere, and start again under another name" with scenarios {
+  command = "- --from 0 --to 100 --budget 0"
   input = "offset = 1.5\nc09 = 0.25\nc10 = 0\nd12 = 0\n"
-  expected = """
+  expect_output(command, input, """
     constant  term  given  digits  trimmed  digits
     offset    1     1.5         2  1.5           2
     c09       x     0.25        2  0.25          2
@@ -166,17 +169,14 @@ test "numbered names may start anywhere, and start again under another name" wit
     Budget:       0 at every raw count from 0 to 100
     Worst error:  0 at raw count 0
 
-    """
-  with_tool(() => {
-    expect run_command("- --from 0 --to 100 --budget 0", input: input)
-      == CommandResult { stdout: expected }
-  })
+    """)
 }
 
 test "a float32 table shows the arithmetic, and what the instrument costs by itself"
     with scenarios {
+  command = "- --from 0 --to 255 --budget 0.0001 --arithmetic float32"
   input = "offset = 856.47657\ngain = 0.78734485\n"
-  expected = """
+  expect_output(command, input, """
     constant  term  given       digits  trimmed    digits
     offset    1     856.47657        8  856.47657       8
     gain      x     0.78734485       8  0.787345        6
@@ -187,16 +187,13 @@ test "a float32 table shows the arithmetic, and what the instrument costs by its
     Arithmetic:   float32
     Untrimmed:    6.43563e-5 at raw count 247
 
-    """
-  with_tool(() => {
-    expect run_command("- --from 0 --to 255 --budget 0.0001 --arithmetic float32", input: input)
-      == CommandResult { stdout: expected }
-  })
+    """)
 }
 
 test "a fused instrument gets a table of its own" with scenarios {
+  command = "- --from 0 --to 255 --budget 0.0001 --arithmetic float32-fused"
   input = "offset = 856.47657\ngain = 0.78734485\n"
-  expected = """
+  expect_output(command, input, """
     constant  term  given       digits  trimmed   digits
     offset    1     856.47657        8  856.4765       7
     gain      x     0.78734485       8  0.787345       6
@@ -207,18 +204,13 @@ test "a fused instrument gets a table of its own" with scenarios {
     Arithmetic:   float32-fused
     Untrimmed:    6.28531e-5 at raw count 219
 
-    """
-  with_tool(() => {
-    expect run_command(
-      "- --from 0 --to 255 --budget 0.0001 --arithmetic float32-fused",
-      input: input,
-    ) == CommandResult { stdout: expected }
-  })
+    """)
 }
 
 test "a count is rounded too, and a term that doesn't matter may be stored as 0" with scenarios {
+  command = "- --from 16777214 --to 16777218 --budget 1 --arithmetic float32"
   input = "zero = 0\ngain = 1.000\nbow = -2.5e-50\n"
-  expected = """
+  expect_output(command, input, """
     constant  term  given     digits  trimmed  digits
     zero      1     0              0  0             0
     gain      x     1.000          4  1             1
@@ -230,13 +222,7 @@ test "a count is rounded too, and a term that doesn't matter may be stored as 0"
     Arithmetic:   float32
     Untrimmed:    1 at raw count 16777217
 
-    """
-  with_tool(() => {
-    expect run_command(
-      "- --from 16777214 --to 16777218 --budget 1 --arithmetic float32",
-      input: input,
-    ) == CommandResult { stdout: expected }
-  })
+    """)
 }
 
 test "exact is the default, and there are only three kinds" with scenarios {
@@ -326,7 +312,7 @@ test "no budget is named if none would do" with scenarios {
 test "noise is 0, even if another constant then keeps more digits" with scenarios {
   command = "- --from 0 --to 4095 --budget 0.05 --zero-below 1e-12"
   input = "offset = -32.7143\ngain = 0.0645419\nsquare = -1.552e-6\ncubic = -4.70e-13\n"
-  expected = """
+  expect_output(command, input, """
     constant  term  given      digits  trimmed    digits
     offset    1     -32.7143        6  -32.7           3
     gain      x     0.0645419       6  0.06454         4
@@ -337,16 +323,13 @@ test "noise is 0, even if another constant then keeps more digits" with scenario
     Budget:       0.05 at every raw count from 0 to 4095
     Worst error:  0.038794 at raw count 4095
 
-    """
-  with_tool(() => {
-    expect run_command(command, input: input) == CommandResult { stdout: expected }
-  })
+    """)
 }
 
 test "a constant that equals the size isn't noise" with scenarios {
   command = "- --from 0 --to 4095 --budget 0.05 --zero-below 47e-14"
   input = "offset = -32.7143\ngain = 0.0645419\nsquare = -1.552e-6\ncubic = -4.70e-13\n"
-  expected = """
+  expect_output(command, input, """
     constant  term  given      digits  trimmed   digits
     offset    1     -32.7143        6  -32.7          3
     gain      x     0.0645419       6  0.06454        4
@@ -357,16 +340,13 @@ test "a constant that equals the size isn't noise" with scenarios {
     Budget:       0.05 at every raw count from 0 to 4095
     Worst error:  0.0379975 at raw count 4095
 
-    """
-  with_tool(() => {
-    expect run_command(command, input: input) == CommandResult { stdout: expected }
-  })
+    """)
 }
 
 test "noise may be at any power" with scenarios {
   command = "- --from -2048 --to 2047 --budget 0.1 --zero-below 1e-7"
   input = "offset = 3.4e-8\ngain = -0.1940265\nsquare = 1.09e-8\ncubic = -6.11e-12\n"
-  expected = """
+  expect_output(command, input, """
     constant  term  given       digits  trimmed   digits
     offset    1     3.4e-8           2  0              0
     gain      x     -0.1940265       7  -0.19403       5
@@ -377,16 +357,13 @@ test "noise may be at any power" with scenarios {
     Budget:       0.1 at every raw count from -2048 to 2047
     Worst error:  0.0910344 at raw count -2048
 
-    """
-  with_tool(() => {
-    expect run_command(command, input: input) == CommandResult { stdout: expected }
-  })
+    """)
 }
 
 test "in floats, the untrimmed error still has the noise keyed in" with scenarios {
   command = "- --from 0 --to 255 --budget 0.001 --arithmetic float32 --zero-below 1e-7"
   input = "offset = 424.30060\ngain = 0.3949696\nsquare = 7.69e-9\n"
-  expected = """
+  expect_output(command, input, """
     constant  term  given      digits  trimmed  digits
     offset    1     424.30060       8  424.301       6
     gain      x     0.3949696       7  0.39497       5
@@ -398,16 +375,13 @@ test "in floats, the untrimmed error still has the noise keyed in" with scenario
     Arithmetic:   float32
     Untrimmed:    3.85579e-5 at raw count 254
 
-    """
-  with_tool(() => {
-    expect run_command(command, input: input) == CommandResult { stdout: expected }
-  })
+    """)
 }
 
 test "a fused instrument's noise is 0 too" with scenarios {
   command = "- --from 0 --to 255 --budget 0.001 --arithmetic float32-fused --zero-below 0.00000002"
   input = "offset = 212.56039\ngain = 0.6406194\nsquare = 1.20e-8\n"
-  expected = """
+  expect_output(command, input, """
     constant  term  given      digits  trimmed  digits
     offset    1     212.56039       8  212.561       6
     gain      x     0.6406194       7  0.64062       5
@@ -419,17 +393,14 @@ test "a fused instrument's noise is 0 too" with scenarios {
     Arithmetic:   float32-fused
     Untrimmed:    2.15075e-5 at raw count 187
 
-    """
-  with_tool(() => {
-    expect run_command(command, input: input) == CommandResult { stdout: expected }
-  })
+    """)
 }
 
 test "the table is no longer than rounding by hand gives" with scenarios {
   command = "- --from 819 --to 4095 --budget 0.001"
   input =
     "offset = 25.1985523\ngain = 0.0310018018\nsquare = -4.06059053e-06\ncubic = -2.50938958e-10\n"
-  expected = """
+  expect_output(command, input, """
     constant  term  given            digits  trimmed    digits
     offset    1     25.1985523            9  25.2            3
     gain      x     0.0310018018          9  0.031           2
@@ -440,16 +411,13 @@ test "the table is no longer than rounding by hand gives" with scenarios {
     Budget:       0.001 at every raw count from 819 to 4095
     Worst error:  3.34597e-4 at raw count 819
 
-    """
-  with_tool(() => {
-    expect run_command(command, input: input) == CommandResult { stdout: expected }
-  })
+    """)
 }
 
 test "in floats too, the table is no longer than rounding by hand gives" with scenarios {
   command = "- --from 127 --to 255 --budget 0.001 --arithmetic float32"
   input = "offset = -11.8091456\ngain = 0.118101462\nsquare = -8.64265607e-04\n"
-  expected = """
+  expect_output(command, input, """
     constant  term  given            digits  trimmed   digits
     offset    1     -11.8091456           9  -11.8          3
     gain      x     0.118101462           9  0.118          3
@@ -461,16 +429,13 @@ test "in floats too, the table is no longer than rounding by hand gives" with sc
     Arithmetic:   float32
     Untrimmed:    3.56891e-6 at raw count 235
 
-    """
-  with_tool(() => {
-    expect run_command(command, input: input) == CommandResult { stdout: expected }
-  })
+    """)
 }
 
 test "the table is no longer than rounding by hand gives with the noise at 0" with scenarios {
   command = "- --from 511 --to 1023 --budget 0.001 --zero-below 1e-12"
   input = "offset = -66.0929559\ngain = 0.0206805485\nsquare = 2.20126802e-05\ncubic = 1.19e-13\n"
-  expected = """
+  expect_output(command, input, """
     constant  term  given           digits  trimmed  digits
     offset    1     -66.0929559          9  -66.1         3
     gain      x     0.0206805485         9  0.0207        3
@@ -481,10 +446,7 @@ test "the table is no longer than rounding by hand gives with the noise at 0" wi
     Budget:       0.001 at every raw count from 511 to 1023
     Worst error:  5.42814e-4 at raw count 1023
 
-    """
-  with_tool(() => {
-    expect run_command(command, input: input) == CommandResult { stdout: expected }
-  })
+    """)
 }
 
 test "a bad size of noise is refused, ahead of any fault in the file" with scenarios {
