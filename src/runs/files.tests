@@ -1,11 +1,37 @@
 // Whole runs that accept or refuse a file for its values and its names.
-import server/scenarios { run_command, write_file }
+import server/scenarios { CommandResult, run_command, write_file }
 import ../main { expect_output, failure, twelve_bits, with_tool }
+
+test "a file from Windows gives a table" with scenarios {
+  file = "\u{feff}# From the certificate\r\noffset = 2.5000413\r\ngain = 0.020000031\r\n"
+    + "bend = 1.3e-15\r\ncubic = -7.0002e-15\r\n"
+  expected = """
+    constant  term  given        digits  trimmed  digits
+    offset    1     2.5000413         8  2.5           2
+    gain      x     0.020000031       8  0.02          1
+    bend      x^2   1.3e-15           2  0             0
+    cubic     x^3   -7.0002e-15       5  -7e-15        1
+
+    Digits:       23 given, 4 kept
+    Budget:       0.005 at every raw count from 0 to 65535
+    Worst error:  0.00202218 at raw count 65535
+
+    """
+  with_tool(() => {
+    write_file("probe.txt", file)
+    expect run_command("probe.txt --from 0 --to 65535 --budget 0.005")
+      == CommandResult { stdout: expected }
+  })
+}
 
 test "a bad constant is refused by name, with no table" with scenarios {
   with_tool(() => {
     expect run_command("- --from 0 --to 9 --budget 1", input: "offset = 1\ngain = 0.01O5")
       == failure(1, `line 2: constant gain = "0.01O5" has a stray 'O' at character 5`)
+    expect run_command(
+      "- --from 0 --to 4095 --budget 0.1",
+      input: "offset = -3.25\ngain = 0.01O5\n",
+    ) == failure(1, `line 2: constant gain = "0.01O5" has a stray 'O' at character 5`)
     expect run_command("- --from 0 --to 9 --budget 1", input: "gain = nan")
       == failure(1, `line 1: constant gain = "nan" isn't finite`)
   })
@@ -77,6 +103,14 @@ test "numbered names that skip a power, or run backward, are refused" with scena
       == failure(1, "line 3: constant c3 is numbered out of step, {hint}")
     expect run_command(command, input: backward)
       == failure(1, "line 4: constant k[1] (kPa) is numbered out of step, {hint}")
+  })
+}
+
+test "a name that's given twice is reported ahead of one that's out of step" with scenarios {
+  command = "- --from 0 --to 255 --budget 1"
+  with_tool(() => {
+    expect run_command(command, input: "c0 = 1.5\nc2 = 0.25\nc0 = 3\n")
+      == failure(1, `line 3: constant c0 is given twice`)
   })
 }
 

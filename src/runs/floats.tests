@@ -86,6 +86,14 @@ test "the first constant that can't be stored is refused, after the file's fault
   })
 }
 
+test "a constant that's too large for a float is refused on its own line" with scenarios {
+  command = "- --from 0 --to 255 --budget 1 --arithmetic float32"
+  with_tool(() => {
+    expect run_command(command, input: "# A probe\noffset = 1.5\n\ngain = -3.5e38\n")
+      == failure(1, `line 4: constant gain = "-3.5e38" is too large for a 32-bit float`)
+  })
+}
+
 test "an untrimmed reading that overflows is refused, whatever the budget" with scenarios {
   command = "- --from 0 --to 4095 --budget {each("1e33", "0")} --arithmetic float32"
   with_tool(() => {

@@ -19,6 +19,51 @@ test "the table has each constant, and the worst error with its place" with scen
     """)
 }
 
+test "the range may have 32 bits" with scenarios {
+  command = "- --from -2147483648 --to 2147483647 --budget 0.002"
+  input = "offset = -12.4996\nspan = 2.30004e-7\nsquare = -2.00019e-18\n"
+  expect_output(command, input, """
+    constant  term  given         digits  trimmed     digits
+    offset    1     -12.4996           6  -12.5            3
+    span      x     2.30004e-7         6  2.30004e-7       6
+    square    x^2   -2.00019e-18       6  -2e-18           1
+
+    Digits:       18 given, 10 kept
+    Budget:       0.002 at every raw count from -2147483648 to 2147483647
+    Worst error:  4.7622e-4 at raw count -2147483648
+
+    """)
+}
+
+test "an error gets more digits if six would put it above the budget" with scenarios {
+  command = "- --from 0 --to 9 --budget 0.12345669"
+  input = "offset = 1.12345666\n"
+  expect_output(command, input, """
+    constant  term  given       digits  trimmed  digits
+    offset    1     1.12345666       9  1             1
+
+    Digits:       9 given, 1 kept
+    Budget:       0.12345669 at every raw count from 0 to 9
+    Worst error:  0.12345666 at raw count 0
+
+    """)
+}
+
+test "no constant takes more keys than it was given" with scenarios {
+  command = "- --from 0 --to 1000000000 --budget 4e9"
+  input = "offset = 123e9\ngain = 99\n"
+  expect_output(command, input, """
+    constant  term  given  digits  trimmed  digits
+    offset    1     123e9       3  12e10         2
+    gain      x     99          2  99            2
+
+    Digits:       5 given, 4 kept
+    Budget:       4e9 at every raw count from 0 to 1000000000
+    Worst error:  3e9 at raw count 0
+
+    """)
+}
+
 test "a constant that saves no digit keeps its own" with scenarios {
   command = "- --from 0 --to 1 --budget 0.5"
   input = "a = 9007199254740993\n"

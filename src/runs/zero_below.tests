@@ -53,6 +53,23 @@ test "noise may be at any power" with scenarios {
     """)
 }
 
+test "if the noise can't all be 0, its smallest terms are" with scenarios {
+  command = "- --from 0 --to 100 --budget 0.1 --zero-below 0.001"
+  input = "offset = 7\ngain = 9e-4\nsquare = 3e-6\ncubic = 6e-8\n"
+  expect_output(command, input, """
+    constant  term  given  digits  trimmed  digits
+    offset    1     7           1  7             1
+    gain      x     9e-4        1  9e-4          1
+    square    x^2   3e-6        1  0             0
+    cubic     x^3   6e-8        1  0             0
+
+    Digits:       4 given, 2 kept
+    Budget:       0.1 at every raw count from 0 to 100
+    Worst error:  0.09 at raw count 100
+
+    """)
+}
+
 test "in floats, the untrimmed error still has the noise keyed in" with scenarios {
   command = "- --from 0 --to 255 --budget 0.001 --arithmetic float32 --zero-below 1e-7"
   input = "offset = 424.30060\ngain = 0.3949696\nsquare = 7.69e-9\n"
