@@ -2,9 +2,9 @@
 
 import big { Integer }
 import ./band { Band }
-import ./choice { Start }
+import ./shorten { Start }
 import ./exact
-import ./fit
+import ./compensate
 import ./hand
 import ./number { Number }
 import ./terms
@@ -24,7 +24,7 @@ pub fn trim(
   band: Band,
   alternatives: [List<Number>],
   powers: [Size],
-  effort: Size = fit.max_effort,
+  effort: Size = compensate.max_effort,
 ) -> List<Number> {
   require alternatives.size == band.given.size
   require every power, spellings in alternatives {
@@ -32,10 +32,12 @@ pub fn trim(
   }
 
   proved require band.may_offer(alternatives) and may_be_zero(band, powers)
-  claim choice.is_trimmed(result, band, alternatives)
+  claim shorten.is_trimmed(result, band, alternatives)
   claim if band.arithmetic is :exact { band.holds(result) }
   claim if powers.is_empty() {
-    every choice.shorten(_, offered, start) returned _ { is_usual(offered, start, alternatives) }
+    every shorten.table_from(_, offered, start) returned _ {
+      is_usual(offered, start, alternatives)
+    }
   }
 
   claim any number.zero() returned zero {
@@ -43,24 +45,25 @@ pub fn trim(
   }
 
   // Rule 9. Noise is kept only if the usual trimming was tried, and kept some too.
-  claim number.are_zero_at(result, powers) or any choice.shorten(_, offered, start) returned usual {
-    is_usual(offered, start, alternatives) and not number.are_zero_at(usual, powers)
-  }
+  claim number.are_zero_at(result, powers)
+    or any shorten.table_from(_, offered, start) returned usual {
+      is_usual(offered, start, alternatives) and not number.are_zero_at(usual, powers)
+    }
 
   zero = number.zero()
   whole = Start { constants: untrimmed(alternatives), zeros: [] }
-  if powers.is_empty() { return choice.shorten(band, alternatives, whole) }
+  if powers.is_empty() { return shorten.table_from(band, alternatives, whole) }
   if find_start(band, alternatives, powers, zero, effort) is some(start) {
-    return choice.shorten(band, alternatives, start)
+    return shorten.table_from(band, alternatives, start)
   }
 
   // That may have given up too soon. A hand table may still have all the zeros (rule 6), and so
   // may the table that a run without the option prints (rule 9).
   if hand.find(band, powers, whole.constants) is some(constants) {
-    return choice.shorten(band, alternatives, Start { constants, zeros: powers })
+    return shorten.table_from(band, alternatives, Start { constants, zeros: powers })
   }
 
-  usual = choice.shorten(band, alternatives, whole)
+  usual = shorten.table_from(band, alternatives, whole)
   if are_zero(usual, powers) { return usual }
 
   var settled = Start { constants: usual, zeros: [] }
@@ -73,7 +76,7 @@ pub fn trim(
     }
   }
 
-  if settled.zeros.is_empty() { usual } else { choice.shorten(band, alternatives, settled) }
+  if settled.zeros.is_empty() { usual } else { shorten.table_from(band, alternatives, settled) }
 }
 
 // This is how a run without noise is trimmed: with every spelling, and from the given values.
@@ -120,7 +123,7 @@ fn find_start(
   whole = Start { constants: with_zeros(untrimmed(alternatives), zeros, zero), zeros }
   if band.allows(with_zeros(band.given, zeros, zero)) { return whole }
 
-  Start { constants: try fit.find(band, whole.spellings(alternatives), effort), zeros }
+  Start { constants: try compensate.find(band, whole.spellings(alternatives), effort), zeros }
 }
 
 // Leaves out a constant that was given as 0, which has no other spelling anyway.

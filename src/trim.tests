@@ -1,5 +1,5 @@
 import random
-import ./choice
+import ./shorten
 import ./drawn as inherited
 import ./number
 import ./plain { Sensor }
@@ -60,7 +60,7 @@ test "two cuts are made together if their errors cancel" {
 
 // Rounding to "10 0.01 1e-5" costs 1.125 at the count 1500, but under 1.1248 at every probe.
 test "an error between the probes is caught" {
-  probes = choice.first_probes(Counts { first: 0, last: 3100 })
+  probes = shorten.first_probes(Counts { first: 0, last: 3100 })
   expect probes.all(probe => (probe - 1500).abs() >= 47)
   expect trimmed("10.9 0.0103 9.9e-6", 0, 3100, "1.1251") == "10 0.01 1e-5"
   expect trimmed("10.9 0.0103 9.9e-6", 0, 3100, "1.1249") == "11 0.01 1e-5"

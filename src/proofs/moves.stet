@@ -1,6 +1,6 @@
 // Why the search leaves no cut unmade: its shifts always add up to the curve's real error.
 
-part of search
+part of moves
 
 spec fn are_options_for(options: [List<Option>], alternatives: [List<Number>]) -> Bool {
   options.size == alternatives.size and every power, spellings in alternatives {

@@ -1,5 +1,5 @@
-// Finds spellings that keep the budget together, for when the given values aren't all on offer and
-// the search has nowhere to start. Rounding some constants may make up for what others have lost.
+// Finds roundings of the other constants that make up for setting noise to 0. That gives
+// shorten.stet a table to start from, when the given values with those zeros break the budget.
 
 import big { Integer }
 import ./band { Band }
@@ -8,11 +8,12 @@ import ./exact
 import ./instrument
 import ./number { Number }
 import ./polynomial { evaluate }
-import ./search
+import ./moves
 
 // The combinations multiply with each constant, and forty constants have far too many to rule out.
 // So a search gives up after this many steps, divided by the square of the number of constants:
-// each step looks at them all, and a run may need a search for each.
+// each step looks at them all, and a run may need a search for each. Every real run uses this
+// effort. Tests pass less, to make the search give up on a curve that's short enough to check.
 pub const max_effort = 6_000_000
 
 // In floats, it also gives up after this many visits to every count, which can each take half a
@@ -28,7 +29,7 @@ data Span { low: Size, high: Size }
 // The least and the most that the reading may be at a count.
 data Probe { count: Int, least: Integer, most: Integer }
 
-type Fit {
+type Compensation {
   band: read Band,
   options: List<List<Option>>,  // for each power, in order of value
   weights: List<Integer>,       // for each power, the most that its constant is multiplied by
@@ -38,17 +39,17 @@ type Fit {
 // Returns one of each constant's spellings, or none if no combination is found to keep the budget.
 pub fn find(band: Band, alternatives: [List<Number>], effort: Size = max_effort) -> List<Number>? {
   require alternatives.size > 0
-  claim if result is some(found) { search.are_among(found, alternatives) }
+  claim if result is some(found) { moves.are_among(found, alternatives) }
   claim if band.arithmetic is not :exact { Band.breach.calls.size <= max_surveys }
 
-  var fit = Fit(band, alternatives)
-  var open: List<List<Span>> = [fit.options.map(each => Span { low: 0, high: each.size - 1 })]
+  var search = Compensation(band, alternatives)
+  var open: List<List<Span>> = [search.options.map(each => Span { low: 0, high: each.size - 1 })]
   var surveys = 0
   for _ in 0..effort / alternatives.size / alternatives.size {
     spans = try open.pop()
-    if fit.probes.any(probe => fit.rules_out(spans, probe)) { continue }
-    if fit.widest(spans) is some(power) {
-      for part in fit.split(power, spans[power]) {
+    if search.probes.any(probe => search.rules_out(spans, probe)) { continue }
+    if search.widest(spans) is some(power) {
+      for part in search.split(power, spans[power]) {
         var narrower = copy spans
         narrower[power] = part
         open.push(narrower)
@@ -57,25 +58,26 @@ pub fn find(band: Band, alternatives: [List<Number>], effort: Size = max_effort)
       continue
     }
 
-    kept = List.filled_by(fit.options.size, power => fit.options[power][spans[power].low].number)
+    kept =
+      List.filled_by(search.options.size, power => search.options[power][spans[power].low].number)
     if band.arithmetic is not :exact {
-      if surveys == max_surveys or fit.probes.size > max_probes { break }
+      if surveys == max_surveys or search.probes.size > max_probes { break }
       if band.glance(kept) is some(count) {
-        fit.add_probe(count)
+        search.add_probe(count)
         continue
       }
 
       surveys += 1
     }
 
-    fit.add_probe(band.breach(kept) else return kept)
+    search.add_probe(band.breach(kept) else return kept)
   }
 
   none
 }
 
 // A spelling that's stored as infinite is left out, since it gives no finite reading.
-fn Fit.new(band: Band, alternatives: [List<Number>]) -> Fit {
+fn Compensation.new(band: Band, alternatives: [List<Number>]) -> Compensation {
   claim result.options.size == alternatives.size and every power, options in result.options {
     every option in options {
       any each in alternatives[power] { identical(each, option.number) }
@@ -89,23 +91,23 @@ fn Fit.new(band: Band, alternatives: [List<Number>]) -> Fit {
       .map(number => Option { number, units: exact.units(number.value) })
   })
 
-  var fit = Fit {
+  var search = Compensation {
     band,
     options,
     weights: List.filled_by(options.size, power => band.weight(power)),
   }
 
-  for count in [band.counts.last, band.counts.first] { fit.add_probe(count) }
-  fit
+  for count in [band.counts.last, band.counts.first] { search.add_probe(count) }
+  search
 }
 
-fn Fit.add_probe(edit self, count: Int) {
+fn Compensation.add_probe(edit self, count: Int) {
   target = evaluate(curve.coefficients(@band.given), count)
   @probes.push(Probe { count, least: target.sub(@band.budget), most: target.add(@band.budget) })
 }
 
 // Whether every combination in these spans reads too high at the probe, or every one too low.
-fn Fit.rules_out(self, spans: [Span], probe: Probe) -> Bool {
+fn Compensation.rules_out(self, spans: [Span], probe: Probe) -> Bool {
   @compare_extreme(spans, probe.count, :lowest, probe.most) > 0
     or @compare_extreme(spans, probe.count, :highest, probe.least) < 0
 }
@@ -114,7 +116,13 @@ type Extreme = lowest | highest
 
 // At any one count, raising a constant only ever moves the reading one way, even with rounding. So
 // the lowest and the highest readings come from the ends of the spans.
-fn Fit.compare_extreme(self, spans: [Span], count: Int, extreme: Extreme, amount: Integer) -> Int {
+fn Compensation.compare_extreme(
+  self,
+  spans: [Span],
+  count: Int,
+  extreme: Extreme,
+  amount: Integer,
+) -> Int {
   ends = List.filled_by(spans.size, power => {
     raises = count >= 0 or power % 2 == 0
     if raises == (extreme is :highest) { spans[power].high } else { spans[power].low }
@@ -132,7 +140,7 @@ fn Fit.compare_extreme(self, spans: [Span], count: Int, extreme: Extreme, amount
 }
 
 // Returns the undecided constant that can move a reading furthest.
-fn Fit.widest(self, spans: [Span]) -> Size? {
+fn Compensation.widest(self, spans: [Span]) -> Size? {
   var best: Size? = none, most = Integer.from_int(-1)
   for power, Span { low, high } in spans {
     if low == high { continue }
@@ -148,7 +156,7 @@ fn Fit.widest(self, spans: [Span]) -> Size? {
 }
 
 // Splits off the end that's further from the given value. The rest comes last, to be tried first.
-fn Fit.split(self, power: Size, span: Span) -> [Span; 2] {
+fn Compensation.split(self, power: Size, span: Span) -> [Span; 2] {
   Span { low, high } = span
   given = @band.given[power].value
   if given - @options[power][low].number.value > @options[power][high].number.value - given {

@@ -1,11 +1,11 @@
-// Chooses the table, starting from one that keeps the budget. The search proposes, and a comparison
-// at every raw count decides.
+// Shortens a table that keeps the budget, for as long as it still does at every raw count.
+// moves.stet proposes the shorter tables, and hand.stet may offer a better place to start.
 
 import ./band { Band }
 import ./curve { Counts }
 import ./hand
 import ./number { Number }
-import ./search
+import ./moves
 
 // The search starts with probes at the ends of this many equal parts of the range. That affects how
 // often it has to try again, and never whether the budget holds.
@@ -61,7 +61,7 @@ fn ending_with(take spellings: List<Number>, last: Number) -> List<Number> {
 }
 
 // The search never adds to its start's digits, so the answer has no more than any hand table.
-pub fn shorten(band: Band, alternatives: [List<Number>], start: Start) -> List<Number> {
+pub fn table_from(band: Band, alternatives: [List<Number>], start: Start) -> List<Number> {
   proved require band.may_offer(alternatives) and start.suits(band)
   claim is_trimmed(result, band, alternatives) and number.are_zero_at(result, start.zeros)
   claim if band.arithmetic is :exact { band.holds(result) }
@@ -79,13 +79,13 @@ fn search_from(band: Band, alternatives: [List<Number>], start: Start) -> List<N
   spellings = start.spellings(alternatives)
   var probes = first_probes(band.counts)
   if band.survey is some(floats) {
-    return search.propose_in_floats(floats, spellings, probes, band.budget)
+    return moves.propose_in_floats(floats, spellings, probes, band.budget)
   }
 
   loop {
     invariant every count in probes { band.counts.first <= count <= band.counts.last }
 
-    kept = search.propose(band.given, spellings, probes, band.budget)
+    kept = moves.propose(band.given, spellings, probes, band.budget)
     breach = band.breach(kept) else return kept
 
     // No later proposal can break the budget at this count, so the loop ends.

@@ -49,7 +49,7 @@ test "a spelling that overflows doesn't hide one that fits" {
   expect found(sensor, [["1", "{sign}3e38"], ["{sign}4e38", gain]]) == sensor.constants
 }
 
-test "a fit is found just when some combination keeps the budget" (seed: u64) {
+test "a table is found just when some combination keeps the budget" (seed: u64) {
   var rng = random.new(seed)
   first = [-12, -10, 0, 8][rng.below(4)]
   constants = List.filled_by(4, power => "{rng.between(-299, 299)}e-{power + rng.below(2)}")
@@ -61,7 +61,8 @@ test "a fit is found just when some combination keeps the budget" (seed: u64) {
     arithmetic: ["exact", "float32", "float32-fused"][rng.below(3)],
   }
 
-  // None is 0, since a fit knows nothing of rule 3. One constant is forced far from its value.
+  // None is 0, since this search knows nothing of rule 3. One constant is forced far from its
+  // value.
   var choices = constants.map(text => plain.roundings(text)[1..] + [text])
   forced = rng.below(4)
   choices[forced] = ["1e-{forced}"]

@@ -1,7 +1,8 @@
-// Chooses a spelling for each constant. It ranks its moves by looking at a few raw counts, the
-// probes, and its answer is a proposal that trim.stet still checks over the whole range.
+// Shortens a table one move at a time, by cutting one constant or trading digits between two. Moves
+// are ranked by looking at a few raw counts, the probes. In exact arithmetic the answer is a
+// proposal, which shorten.stet checks over the whole range. In floats each move is checked here.
 
-part proofs/search
+part proofs/moves
 
 import big { Integer }
 import ./curve { Counts }
