@@ -1,44 +1,25 @@
-// The readings that the budget allows: the given curve, give or take the budget, over the range.
+// What a run is asked for: a table whose readings stay in a band around the given curve.
 
 import big { Integer }
 import ./curve { Counts }
+import ./exact
 import ./instrument { Arithmetic }
-import ./number { Number }
-import ./survey { Survey }
+import ./number { Amount, Number }
 import ./terms
 
-pub type Band {
-  pub readonly given: List<Number>,
-  pub readonly counts: Counts,
-  pub readonly arithmetic: Arithmetic,
-  pub readonly budget: Integer,
-  pub readonly survey: read Survey?,  // only for floats
-}
-  claim match @survey {
-    some(floats) => identical(floats.given, @given)
-      and floats.counts == @counts
-      and floats.arithmetic == @arithmetic
-    none => @arithmetic is :exact
-  }
+// The given curve, give or take the budget, over a range of counts and on one kind of instrument.
+pub data Band { given: List<Number>, counts: Counts, budget: Amount, arithmetic: Arithmetic }
 
-pub fn Band.exact(given: [Number], counts: Counts, budget: Integer) -> Band {
-  Band { given, counts, arithmetic: :exact, budget, survey: none }
-}
-
-pub fn Band.in_floats(survey: Survey, budget: Integer) -> Band {
-  Band { given: survey.given, counts: survey.counts, arithmetic: survey.arithmetic, budget, survey }
-}
-
+// Rule 1 of NOTES.md.
 pub spec fn Band.holds(self, kept: [Number]) -> Bool {
-  curve.is_within_budget(@given, kept, @counts, @budget.value(), @arithmetic)
+  curve.is_within_budget(@given, kept, @counts, exact.meaning(@budget.value), @arithmetic)
 }
 
 // The spelling is no longer to key in than the given one, and doesn't lose a term that matters.
 pub spec fn Band.may_spell(self, power: Int, spelling: Number) -> Bool {
   0 <= power < @given.size
     and spelling.text.size <= @given[power].text.size
-    and not (instrument.stores_as_zero(spelling, @arithmetic)
-      and terms.matters(@given[power], power, @counts, @budget.value()))
+    and not (instrument.stores_as_zero(spelling, @arithmetic) and terms.matters(self, power))
 }
 
 pub spec fn Band.is_table(self, kept: [Number]) -> Bool {
@@ -51,31 +32,11 @@ pub spec fn Band.may_offer(self, alternatives: [List<Number>]) -> Bool {
   }
 }
 
-// Returns a count at which these constants would break the budget, if there is one.
-pub fn Band.breach(self, kept: [Number]) -> Int? {
-  claim (result is none) == @holds(kept)
-  claim if result is some(count) { @counts.first <= count <= @counts.last }
+// The budget, in the units that errors are measured in.
+pub fn Band.budget_units(self) -> Integer {
+  claim result.value() == exact.meaning(@budget.value)
 
-  worst = match @survey {
-    some(floats) => floats.measure(kept) catch overflow { return overflow.count }
-    none => curve.compare(@given, kept, @counts)
-  }
-
-  if worst.error.compare(@budget) > 0 { worst.count } else { none }
-}
-
-// In floats, finds most breaches in a small part of the time. None doesn't mean that there isn't
-// one.
-pub fn Band.glance(self, kept: [Number]) -> Int? {
-  claim if result is not none { not @holds(kept) }
-
-  (try @survey).glance(kept, @budget)
-}
-
-pub fn Band.allows(self, kept: [Number]) -> Bool {
-  claim result == @holds(kept)
-
-  @glance(kept) is none and @breach(kept) is none
+  exact.units(@budget.value)
 }
 
 // The most that a constant is multiplied by in the range, without its sign.

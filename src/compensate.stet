@@ -6,6 +6,7 @@ import ./band { Band }
 import ./curve
 import ./exact
 import ./instrument
+import ./judge { Judge }
 import ./number { Number }
 import ./polynomial { evaluate }
 import ./moves
@@ -37,12 +38,16 @@ type Compensation {
 }
 
 // Returns one of each constant's spellings, or none if no combination is found to keep the budget.
-pub fn find(band: Band, alternatives: [List<Number>], effort: Size = max_effort) -> List<Number>? {
+pub fn find(
+  judge: Judge,
+  alternatives: [List<Number>],
+  effort: Size = max_effort,
+) -> List<Number>? {
   require alternatives.size > 0
   claim if result is some(found) { moves.are_among(found, alternatives) }
-  claim if band.arithmetic is not :exact { Band.breach.calls.size <= max_surveys }
+  claim if judge.band.arithmetic is not :exact { Judge.breach.calls.size <= max_surveys }
 
-  var search = Compensation(band, alternatives)
+  var search = Compensation(judge.band, alternatives)
   var open: List<List<Span>> = [search.options.map(each => Span { low: 0, high: each.size - 1 })]
   var surveys = 0
   for _ in 0..effort / alternatives.size / alternatives.size {
@@ -60,9 +65,9 @@ pub fn find(band: Band, alternatives: [List<Number>], effort: Size = max_effort)
 
     kept =
       List.filled_by(search.options.size, power => search.options[power][spans[power].low].number)
-    if band.arithmetic is not :exact {
+    if judge.band.arithmetic is not :exact {
       if surveys == max_surveys or search.probes.size > max_probes { break }
-      if band.glance(kept) is some(count) {
+      if judge.glance(kept) is some(count) {
         search.add_probe(count)
         continue
       }
@@ -70,7 +75,7 @@ pub fn find(band: Band, alternatives: [List<Number>], effort: Size = max_effort)
       surveys += 1
     }
 
-    search.add_probe(band.breach(kept) else return kept)
+    search.add_probe(judge.breach(kept) else return kept)
   }
 
   none
@@ -103,7 +108,8 @@ fn Compensation.new(band: Band, alternatives: [List<Number>]) -> Compensation {
 
 fn Compensation.add_probe(edit self, count: Int) {
   target = evaluate(curve.coefficients(@band.given), count)
-  @probes.push(Probe { count, least: target.sub(@band.budget), most: target.add(@band.budget) })
+  budget = @band.budget_units()
+  @probes.push(Probe { count, least: target.sub(budget), most: target.add(budget) })
 }
 
 // Whether every combination in these spans reads too high at the probe, or every one too low.

@@ -1,23 +1,10 @@
 import random
-import ./curve { Counts }
-import ./instrument { Arithmetic }
-import ./number
+import ./inputs
 import ./plain { Sensor }
-import ./survey { Survey }
 
 fn found(sensor: Sensor, choices: [List<Text>]) -> List<Text>? {
-  given = sensor.constants.map(text => number.read(text))
-  alternatives = choices.map(texts => texts.map(text => number.read(text)))
-  counts = Counts { first: sensor.first, last: sensor.last }
-  budget = plain.exactly(sensor.budget)
-  kind = Arithmetic.read(sensor.arithmetic) else panic("a kind")
-  kept = if kind is :exact {
-    find(Band.exact(given, counts, budget), alternatives)
-  } else {
-    find(Band.in_floats(Survey(given, counts, kind), budget), alternatives)
-  }
-
-  (try kept).map(constant => constant.text)
+  alternatives = choices.map(texts => inputs.read_all(texts))
+  inputs.texts_of(try find(Judge(inputs.band_of(sensor)), alternatives))
 }
 
 test "three roundings make up for a lost term where no two would" {

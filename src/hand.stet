@@ -3,17 +3,18 @@
 
 import ./band { Band }
 import ./decimal { Decimal }
-import ./instrument
+import ./judge { Judge }
 import ./number { Number }
 import ./terms
 
 // Returns the shortest hand table, with 0 at these powers, that keeps the budget and every term
 // that matters. Returns none if there's none with fewer digits than `rival`.
-pub fn find(band: Band, zeros: [Size], rival: [Number]) -> List<Number>? {
+pub fn find(judge: Judge, zeros: [Size], rival: [Number]) -> List<Number>? {
   claim if result is some(found) {
-    band.holds(found) and band.is_table(found) and number.are_zero_at(found, zeros)
+    judge.band.holds(found) and judge.band.is_table(found) and number.are_zero_at(found, zeros)
   }
 
+  band = judge.band
   digits = number.total_digits(rival)
   written = band.given.map(constant => Decimal.as_written(constant))
   longest = written.map(each => each.length()).max() else 0
@@ -23,7 +24,7 @@ pub fn find(band: Band, zeros: [Size], rival: [Number]) -> List<Number>? {
   for length in 1..=min(longest, digits) {
     rounded = table_at(band.given, written, zeros, length) else continue
     if number.total_digits(rounded) >= digits { return none }
-    if keeps_terms(band, rounded) and band.allows(rounded) { return rounded }
+    if keeps_terms(band, rounded) and judge.allows(rounded) { return rounded }
   }
 
   none
@@ -67,15 +68,10 @@ fn spell(rounded: Decimal, given: Number) -> Number? {
 
 fn keeps_terms(band: Band, kept: [Number]) -> Bool {
   require kept.size == band.given.size
-  claim if result {
-    terms.are_kept(band.given, kept, band.counts, band.budget.value(), band.arithmetic)
-  }
+  claim if result { terms.are_kept(band, kept) }
 
-  for power, given in band.given {
-    if instrument.stores_as_zero(kept[power], band.arithmetic)
-        and not terms.may_drop(given, power, band.counts, band.budget) {
-      return false
-    }
+  for power, spelling in kept {
+    if terms.is_lost(band, power, spelling) { return false }
   }
 
   true

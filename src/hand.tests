@@ -1,13 +1,9 @@
 import random
-import ./curve { Counts }
 import ./drawn
-import ./exact
+import ./inputs { numbers }
 import ./plain
-import ./survey { Survey }
 
-fn numbers(texts: Str) -> List<Number> { texts.words().map(text => number.read(text)) }
-
-fn joined(kept: List<Number>?) -> Text? { (try kept).map(constant => constant.text).join(" ") }
+fn joined(kept: List<Number>?) -> Text? { inputs.joined(try kept) }
 
 fn rounded(texts: Str, length: Size) -> Text? {
   given = numbers(texts)
@@ -45,16 +41,15 @@ test "a constant is rounded as the plain model does it" (seed: u64) {
 }
 
 test "the shortest table that keeps the budget is found, if it beats its rival" {
-  given = numbers("1.2345 0.5678")
-  band = Band.exact(given, Counts { first: 0, last: 1 }, exact.units(0.005))
-  expect joined(find(band, [], given)) == "1.23 0.568"
-  expect find(band, [], numbers("1.234 0.57")) is none
-  expect find(band, [1], given) is none
+  band = inputs.band("1.2345 0.5678", 0, 1, "0.005")
+  judge = Judge(band)
+  expect joined(find(judge, [], band.given)) == "1.23 0.568"
+  expect find(judge, [], numbers("1.234 0.57")) is none
+  expect find(judge, [1], band.given) is none
 }
 
 // 7e-46 is stored as 0, and 7.1e-46 as the smallest float.
 test "a table that loses a term that matters is passed over" {
-  given = numbers("1 -7.12e-46 7.12e-46")
-  survey = Survey(given, Counts { first: 1, last: 1 }, :float32)
-  expect joined(find(Band.in_floats(survey, exact.units(0.0)), [], given)) == "1 -7.1e-46 7.1e-46"
+  band = inputs.band("1 -7.12e-46 7.12e-46", 1, 1, "0", :float32)
+  expect joined(find(Judge(band), [], band.given)) == "1 -7.1e-46 7.1e-46"
 }

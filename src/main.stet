@@ -4,13 +4,14 @@
 import cli
 import io
 import system
+import ./band { Band }
 import ./calibration { Constant }
 import ./curve { Counts }
 import ./instrument { Arithmetic }
 import ./needed
-import ./number
+import ./number { Amount }
 import ./report
-import ./trim { Budget }
+import ./trim
 
 const max_float_counts = 16_777_216
 
@@ -48,12 +49,12 @@ fn read_counts(options: Options) -> Counts {
 }
 
 // Reads the value of an option that can't be negative.
-fn read_amount(option: Str, text: Str) -> Budget {
+fn read_amount(option: Str, text: Str) -> Amount {
   value = number.read(text) catch flaw {
     fail Failure.cannot_start("{option} \"{text}\" {flaw.description()}")
   }
 
-  Budget.of(value) else fail Failure.cannot_start("{option} \"{text}\" is negative")
+  Amount.of(value) else fail Failure.cannot_start("{option} \"{text}\" is negative")
 }
 
 fn explain(refusal: trim.Refusal, given: [Constant]) -> Failure {
@@ -78,12 +79,12 @@ claim never uses Stdout except [run, cli.read, cli.report]
 fn run(options: Options) {
   // All that's printed is one report, for the file that was read and the user's own options.
   claim if succeeds {
-    any report.text(given, _, counts, budget, arithmetic) returned text {
+    any report.text(given, _, band) returned text {
       io.printed() == text.bytes
-        and counts.first == options.from
-        and counts.last == options.to
-        and budget.text == options.budget
-        and arithmetic == options.arithmetic
+        and band.counts.first == options.from
+        and band.counts.last == options.to
+        and band.budget.text == options.budget
+        and band.arithmetic == options.arithmetic
         and any io.Reader.read_all(_, _) returned file {
           calibration.are_constants_of(given, file.utf8_lossy().trim_prefix("\u{feff}").lines())
         }
@@ -91,13 +92,11 @@ fn run(options: Options) {
   }
 
   // What's reported is what trimming those constants gave, for those options.
-  claim before report.text(given, trimmed, counts, budget, arithmetic) {
-    any trim.trim(numbers, trim_counts, trim_budget, trim_arithmetic, size) returned found {
+  claim before report.text(given, trimmed, band) {
+    any trim.trim(asked, size) returned found {
       identical(found, trimmed)
-        and identical(numbers, given.map(constant => constant.number))
-        and trim_counts == counts
-        and identical(trim_budget, budget)
-        and trim_arithmetic == arithmetic
+        and identical(asked, band)
+        and identical(band.given, given.map(constant => constant.number))
         and size.text == options.zero_below
     }
   }
@@ -106,7 +105,6 @@ fn run(options: Options) {
   claim if calibration.parse failed _ { fails :refused(_) and io.printed() == [] }
   claim if trim.trim failed _ { fails and io.printed() == [] }
 
-  arithmetic = options.arithmetic
   counts = read_counts(options)
   budget = read_amount("--budget", options.budget)
   zero_below = read_amount("--zero-below", options.zero_below)
@@ -118,11 +116,10 @@ fn run(options: Options) {
   prove file.utf8_lossy().size <= Size.max_items()  // The first claim reads the file as text.
 
   values = given.map(constant => constant.number)
-  trimmed = trim.trim(values, counts, budget, arithmetic, zero_below) catch e {
-    fail explain(e, given)
-  }
+  band = Band { given: values, counts, budget, arithmetic: options.arithmetic }
+  trimmed = trim.trim(band, zero_below) catch e { fail explain(e, given) }
 
-  io.with_stdout(add => add(report.text(given, trimmed, counts, budget, arithmetic))) catch e {
+  io.with_stdout(add => add(report.text(given, trimmed, band))) catch e {
     fail Failure.output_lost("the output is incomplete: {e.text()}")
   }
 }

@@ -6,6 +6,7 @@ import ./shorten { Start }
 import ./exact
 import ./compensate
 import ./hand
+import ./judge { Judge }
 import ./number { Number }
 import ./terms
 
@@ -21,19 +22,19 @@ pub fn with_zeros(given: [Number], powers: [Size], zero: Number) -> List<Number>
 // Chooses a table with 0 at these powers. If they can't all be 0 within the budget, the smallest
 // terms go first. Each list in `alternatives` ends with a spelling of the given value.
 pub fn trim(
-  band: Band,
+  judge: Judge,
   alternatives: [List<Number>],
   powers: [Size],
   effort: Size = compensate.max_effort,
 ) -> List<Number> {
-  require alternatives.size == band.given.size
+  require alternatives.size == judge.band.given.size
   require every power, spellings in alternatives {
-    spellings.last()?.value == band.given[power].value
+    spellings.last()?.value == judge.band.given[power].value
   }
 
-  proved require band.may_offer(alternatives) and may_be_zero(band, powers)
-  claim shorten.is_trimmed(result, band, alternatives)
-  claim if band.arithmetic is :exact { band.holds(result) }
+  proved require judge.band.may_offer(alternatives) and may_be_zero(judge.band, powers)
+  claim shorten.is_trimmed(result, judge.band, alternatives)
+  claim if judge.band.arithmetic is :exact { judge.band.holds(result) }
   claim if powers.is_empty() {
     every shorten.table_from(_, offered, start) returned _ {
       is_usual(offered, start, alternatives)
@@ -41,7 +42,9 @@ pub fn trim(
   }
 
   claim any number.zero() returned zero {
-    if band.holds(with_zeros(band.given, powers, zero)) { number.are_zero_at(result, powers) }
+    if judge.band.holds(with_zeros(judge.band.given, powers, zero)) {
+      number.are_zero_at(result, powers)
+    }
   }
 
   // Rule 9. Noise is kept only if the usual trimming was tried, and kept some too.
@@ -52,31 +55,31 @@ pub fn trim(
 
   zero = number.zero()
   whole = Start { constants: untrimmed(alternatives), zeros: [] }
-  if powers.is_empty() { return shorten.table_from(band, alternatives, whole) }
-  if find_start(band, alternatives, powers, zero, effort) is some(start) {
-    return shorten.table_from(band, alternatives, start)
+  if powers.is_empty() { return shorten.table_from(judge, alternatives, whole) }
+  if find_start(judge, alternatives, powers, zero, effort) is some(start) {
+    return shorten.table_from(judge, alternatives, start)
   }
 
   // That may have given up too soon. A hand table may still have all the zeros (rule 6), and so
   // may the table that a run without the option prints (rule 9).
-  if hand.find(band, powers, whole.constants) is some(constants) {
-    return shorten.table_from(band, alternatives, Start { constants, zeros: powers })
+  if hand.find(judge, powers, whole.constants) is some(constants) {
+    return shorten.table_from(judge, alternatives, Start { constants, zeros: powers })
   }
 
-  usual = shorten.table_from(band, alternatives, whole)
+  usual = shorten.table_from(judge, alternatives, whole)
   if are_zero(usual, powers) { return usual }
 
   var settled = Start { constants: usual, zeros: [] }
-  for power in smallest_first(band, powers) {
+  for power in smallest_first(judge.band, powers) {
     zeros = copy settled.zeros + [power]
-    if find_start(band, alternatives, zeros, zero, effort) is some(start) {
+    if find_start(judge, alternatives, zeros, zero, effort) is some(start) {
       settled = start
     } else if are_zero(usual, zeros) {
       settled = Start { constants: usual, zeros }
     }
   }
 
-  if settled.zeros.is_empty() { usual } else { shorten.table_from(band, alternatives, settled) }
+  if settled.zeros.is_empty() { usual } else { shorten.table_from(judge, alternatives, settled) }
 }
 
 // This is how a run without noise is trimmed: with every spelling, and from the given values.
@@ -90,10 +93,7 @@ spec fn is_usual(offered: [List<Number>], start: Start, alternatives: [List<Numb
 }
 
 pub spec fn may_be_zero(band: Band, powers: [Size]) -> Bool {
-  every power in powers {
-    power < band.given.size
-      and not terms.matters(band.given[power], power, band.counts, band.budget.value())
-  }
+  every power in powers { power < band.given.size and not terms.matters(band, power) }
 }
 
 fn untrimmed(alternatives: [List<Number>]) -> List<Number> {
@@ -109,21 +109,21 @@ fn are_zero(kept: [Number], powers: [Size]) -> Bool {
 
 // Returns none if no spellings are found that keep the budget with 0 at all these powers.
 fn find_start(
-  band: Band,
+  judge: Judge,
   alternatives: [List<Number>],
   zeros: [Size],
   zero: Number,
   effort: Size,
 ) -> Start? {
-  proved require band.may_offer(alternatives) and may_be_zero(band, zeros)
+  proved require judge.band.may_offer(alternatives) and may_be_zero(judge.band, zeros)
   proved require zero.text == "0" and zero.digits() == 0
-  claim if band.holds(with_zeros(band.given, zeros, zero)) { result is not none }
-  claim if result is some(start) { start.suits(band) and start.zeros == zeros }
+  claim if judge.band.holds(with_zeros(judge.band.given, zeros, zero)) { result is not none }
+  claim if result is some(start) { start.suits(judge.band) and start.zeros == zeros }
 
   whole = Start { constants: with_zeros(untrimmed(alternatives), zeros, zero), zeros }
-  if band.allows(with_zeros(band.given, zeros, zero)) { return whole }
+  if judge.allows(with_zeros(judge.band.given, zeros, zero)) { return whole }
 
-  Start { constants: try compensate.find(band, whole.spellings(alternatives), effort), zeros }
+  Start { constants: try compensate.find(judge, whole.spellings(alternatives), effort), zeros }
 }
 
 // Leaves out a constant that was given as 0, which has no other spelling anyway.

@@ -1,33 +1,17 @@
 import random
-import ./curve { Counts }
 import ./drawn
-import ./instrument { Arithmetic }
+import ./inputs
 import ./plain { Sensor }
-import ./spelling
-import ./survey { Survey }
-import ./terms
+import ./trim { allowed_spellings }
 
 fn trimmed(sensor: Sensor, effort: Size) -> List<Text> {
-  given = sensor.constants.map(text => number.read(text))
-  counts = Counts { first: sensor.first, last: sensor.last }
-  budget = plain.exactly(sensor.budget)
-  var alternatives = List<List<Number>>(), powers = List<Size>()
-  for power, constant in given {
-    is_optional = terms.may_drop(constant, power, counts, budget)
-    alternatives.push(
-      spelling.alternatives(constant).filter(each => is_optional or each.value != 0.0)
-    )
+  band = inputs.band_of(sensor)
+  var powers = List<Size>()
+  for power in 0..band.given.size {
     if sensor.is_droppable_noise(power) { powers.push(power) }
   }
 
-  kind = Arithmetic.read(sensor.arithmetic) else panic("a kind")
-  kept = if kind is :exact {
-    trim(Band.exact(given, counts, budget), alternatives, powers, effort)
-  } else {
-    trim(Band.in_floats(Survey(given, counts, kind), budget), alternatives, powers, effort)
-  }
-
-  kept.map(constant => constant.text)
+  inputs.texts_of(trim(Judge(band), allowed_spellings(band), powers, effort))
 }
 
 fn has_no_noise(sensor: Sensor, kept: [Text]) -> Bool {

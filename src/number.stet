@@ -7,6 +7,9 @@ pub type Number { pub readonly text: Text, pub readonly value: F64 }
   claim @value.is_finite()
   claim is_decimal_text(@text)
 
+// A number that can't be negative, such as a budget or the SIZE of --zero-below.
+pub type Amount = Number where it.value >= 0.0
+
 pub spec fn is_decimal_text(text: Str) -> Bool {
   text.size > 0 and every byte in text.bytes { byte is '0'..='9' | '+' | '-' | '.' | 'e' | 'E' }
 }

@@ -1,11 +1,11 @@
 // The table of constants, and the lines below it.
 
 import unicode
+import ./band { Band }
 import ./calibration { Constant }
-import ./curve { Counts, Worst }
+import ./curve { Worst }
 import ./exact
-import ./instrument { Arithmetic }
-import ./number { Number }
+import ./number { Amount, Number }
 import ./spelling { Scaled }
 import ./trim { Trimmed }
 
@@ -27,23 +27,12 @@ spec fn are_rows_of(rows: [List<Text>], given: [Constant], kept: [Number]) -> Bo
     }
 }
 
-pub fn text(
-  given: [Constant],
-  trimmed: Trimmed,
-  counts: Counts,
-  budget: Number,
-  arithmetic: Arithmetic,
-) -> Text {
+pub fn text(given: [Constant], trimmed: Trimmed, band: Band) -> Text {
   require given.size == trimmed.constants.size
 
-  // Nothing can be reported unless it keeps the rules, for this very range, budget and arithmetic.
-  proved require trim.keeps_rules(
-    trimmed,
-    given.map(constant => constant.number),
-    counts,
-    budget,
-    arithmetic,
-  )
+  // Nothing can be reported unless it keeps the rules, for these very constants and this band.
+  proved require identical(band.given, given.map(constant => constant.number))
+  proved require trim.keeps_rules(trimmed, band)
 
   // The text is the table of those constants, then that budget and range, and the worst error.
   claim any unicode.format_table(rows, _) returned table {
@@ -51,40 +40,40 @@ pub fn text(
       and result.bytes
         == table.bytes
           + "\n{digits_line(given, trimmed.constants)}\n".bytes
-          + "Budget:       {budget.text} at every raw count ".bytes
-          + "from {counts.first} to {counts.last}\n".bytes
-          + error_lines(trimmed, budget, arithmetic).bytes
+          + "Budget:       {band.budget.text} at every raw count ".bytes
+          + "from {band.counts.first} to {band.counts.last}\n".bytes
+          + error_lines(trimmed, band).bytes
   }
 
   rows = rows_of(given, trimmed.constants)
   """
     {unicode.format_table(rows, [:left, :left, :left, :right, :left, :right])}
     {digits_line(given, trimmed.constants)}
-    Budget:       {budget.text} at every raw count from {counts.first} to {counts.last}
-    {error_lines(trimmed, budget, arithmetic)}
+    Budget:       {band.budget.text} at every raw count from {band.counts.first} to {band.counts.last}
+    {error_lines(trimmed, band)}
     """
 }
 
-fn error_lines(trimmed: Trimmed, budget: Number, arithmetic: Arithmetic) -> Text {
+fn error_lines(trimmed: Trimmed, band: Band) -> Text {
   // Each error stands by its own label.
-  spec first = "Worst error:  {worst_text(trimmed.worst, budget)}\n".bytes
+  spec first = "Worst error:  {worst_text(trimmed.worst, band.budget)}\n".bytes
   claim result.bytes == match trimmed.untrimmed {
     some(untrimmed) => first
-      + "Arithmetic:   {arithmetic.label}\n".bytes
-      + "Untrimmed:    {worst_text(untrimmed, budget)}\n".bytes
+      + "Arithmetic:   {band.arithmetic.label}\n".bytes
+      + "Untrimmed:    {worst_text(untrimmed, band.budget)}\n".bytes
     none => first
   }
 
-  var lines = "Worst error:  {worst_text(trimmed.worst, budget)}\n"
+  var lines = "Worst error:  {worst_text(trimmed.worst, band.budget)}\n"
   if trimmed.untrimmed is some(untrimmed) {
-    lines.add("Arithmetic:   {arithmetic.label}\n")
-    lines.add("Untrimmed:    {worst_text(untrimmed, budget)}\n")
+    lines.add("Arithmetic:   {band.arithmetic.label}\n")
+    lines.add("Untrimmed:    {worst_text(untrimmed, band.budget)}\n")
   }
 
   lines
 }
 
-fn worst_text(worst: Worst, budget: Number) -> Text {
+fn worst_text(worst: Worst, budget: Amount) -> Text {
   claim any error_text(error, _) returned shown {
     identical(exact.nearest_float(worst.error), some(error))
       and result == "{shown} at raw count {worst.count}"

@@ -4,6 +4,7 @@
 import ./band { Band }
 import ./curve { Counts }
 import ./hand
+import ./judge { Judge }
 import ./number { Number }
 import ./moves
 
@@ -61,32 +62,32 @@ fn ending_with(take spellings: List<Number>, last: Number) -> List<Number> {
 }
 
 // The search never adds to its start's digits, so the answer has no more than any hand table.
-pub fn table_from(band: Band, alternatives: [List<Number>], start: Start) -> List<Number> {
-  proved require band.may_offer(alternatives) and start.suits(band)
-  claim is_trimmed(result, band, alternatives) and number.are_zero_at(result, start.zeros)
-  claim if band.arithmetic is :exact { band.holds(result) }
+pub fn table_from(judge: Judge, alternatives: [List<Number>], start: Start) -> List<Number> {
+  proved require judge.band.may_offer(alternatives) and start.suits(judge.band)
+  claim is_trimmed(result, judge.band, alternatives) and number.are_zero_at(result, start.zeros)
+  claim if judge.band.arithmetic is :exact { judge.band.holds(result) }
 
-  kept = search_from(band, alternatives, start)
-  constants = hand.find(band, start.zeros, kept) else return kept
-  search_from(band, alternatives, Start { ..start, constants })
+  kept = search_from(judge, alternatives, start)
+  constants = hand.find(judge, start.zeros, kept) else return kept
+  search_from(judge, alternatives, Start { ..start, constants })
 }
 
-fn search_from(band: Band, alternatives: [List<Number>], start: Start) -> List<Number> {
-  proved require band.may_offer(alternatives) and start.suits(band)
-  claim is_trimmed(result, band, alternatives) and number.are_zero_at(result, start.zeros)
-  claim if band.arithmetic is :exact { band.holds(result) }
+fn search_from(judge: Judge, alternatives: [List<Number>], start: Start) -> List<Number> {
+  proved require judge.band.may_offer(alternatives) and start.suits(judge.band)
+  claim is_trimmed(result, judge.band, alternatives) and number.are_zero_at(result, start.zeros)
+  claim if judge.band.arithmetic is :exact { judge.band.holds(result) }
 
   spellings = start.spellings(alternatives)
-  var probes = first_probes(band.counts)
-  if band.survey is some(floats) {
-    return moves.propose_in_floats(floats, spellings, probes, band.budget)
+  var probes = first_probes(judge.band.counts)
+  if judge.survey is some(floats) {
+    return moves.propose_in_floats(floats, spellings, probes, judge.band.budget_units())
   }
 
   loop {
-    invariant every count in probes { band.counts.first <= count <= band.counts.last }
+    invariant every count in probes { judge.band.counts.first <= count <= judge.band.counts.last }
 
-    kept = moves.propose(band.given, spellings, probes, band.budget)
-    breach = band.breach(kept) else return kept
+    kept = moves.propose(judge.band.given, spellings, probes, judge.band.budget_units())
+    breach = judge.breach(kept) else return kept
 
     // No later proposal can break the budget at this count, so the loop ends.
     if probes.has(breach) { panic("the search broke the budget at a probe") }

@@ -1,17 +1,14 @@
 // Trims a curve's constants, or says why an instrument can't have them.
 
-import big { Integer }
 import ./band { Band }
-import ./curve { Counts, Worst, is_within_budget }
+import ./curve { Worst }
 import ./exact
-import ./instrument { Arithmetic }
+import ./instrument
+import ./judge { Judge }
 import ./noise
-import ./number { Number }
+import ./number { Amount, Number }
 import ./spelling
-import ./survey { Survey }
 import ./terms
-
-pub type Budget = Number where it.value >= 0.0
 
 // `untrimmed` is the worst error with the given constants keyed in. Exact arithmetic has none.
 pub data Trimmed { constants: List<Number>, worst: Worst, untrimmed: Worst? }
@@ -24,105 +21,72 @@ pub type Refusal =
   | over_budget(untrimmed: Worst)
 
 // Rules 1 to 3 of NOTES.md.
-pub spec fn keeps_rules(
-  trimmed: Trimmed,
-  given: [Number],
-  counts: Counts,
-  budget: Number,
-  arithmetic: Arithmetic,
-) -> Bool {
-  limit = exact.meaning(budget.value)
-  trimmed.constants.size == given.size
-    and is_within_budget(given, trimmed.constants, counts, limit, arithmetic)
-    and curve.is_worst(trimmed.worst, given, trimmed.constants, counts, arithmetic)
-    and terms.are_kept(given, trimmed.constants, counts, limit, arithmetic)
+pub spec fn keeps_rules(trimmed: Trimmed, band: Band) -> Bool {
+  trimmed.constants.size == band.given.size
+    and band.holds(trimmed.constants)
+    and curve.is_worst(trimmed.worst, band.given, trimmed.constants, band.counts, band.arithmetic)
+    and terms.are_kept(band, trimmed.constants)
     and match trimmed.untrimmed {
-      some(worst) => arithmetic is not :exact
-        and curve.is_worst(worst, given, given, counts, arithmetic)
-        and worst.error.value() <= limit
-      none => arithmetic is :exact
+      some(worst) => band.arithmetic is not :exact
+        and curve.is_worst(worst, band.given, band.given, band.counts, band.arithmetic)
+        and worst.error.value() <= exact.meaning(band.budget.value)
+      none => band.arithmetic is :exact
     }
 }
 
-spec fn fits_a_float(constant: Number, power: Int, counts: Counts, budget: Int) -> Bool {
+spec fn fits_a_float(band: Band, power: Int, constant: Number) -> Bool {
   stored = instrument.store(constant)
-  stored.is_finite() and not (stored == 0.0 and terms.matters(constant, power, counts, budget))
+  stored.is_finite() and not (stored == 0.0 and terms.matters(band, power))
 }
 
-spec fn all_fit_floats(given: [Number], counts: Counts, budget: Int) -> Bool {
-  every power, constant in given { fits_a_float(constant, power, counts, budget) }
+spec fn all_fit_floats(band: Band) -> Bool {
+  every power, constant in band.given { fits_a_float(band, power, constant) }
 }
 
 // The refusal is true, and none that comes before it is.
-pub spec fn is_first_refusal(
-  refusal: Refusal,
-  given: [Number],
-  counts: Counts,
-  budget: Int,
-  arithmetic: Arithmetic,
-) -> Bool {
-  arithmetic is not :exact and match refusal {
-    :too_large(power) | :too_small(power) => power < given.size
-      and all_fit_floats(given[..power], counts, budget)
-      and not fits_a_float(given[power], power, counts, budget)
-    :overflow(count) => all_fit_floats(given, counts, budget)
-      and curve.first_overflows_at(given, count, counts, arithmetic)
-    :over_budget(worst) => all_fit_floats(given, counts, budget)
-      and curve.is_worst(worst, given, given, counts, arithmetic)
-      and worst.error.value() > budget
+pub spec fn is_first_refusal(refusal: Refusal, band: Band) -> Bool {
+  band.arithmetic is not :exact and match refusal {
+    :too_large(power) | :too_small(power) => power < band.given.size
+      and (every lower in 0..power { fits_a_float(band, lower, band.given[lower]) })
+      and not fits_a_float(band, power, band.given[power])
+    :overflow(count) => all_fit_floats(band)
+      and curve.first_overflows_at(band.given, count, band.counts, band.arithmetic)
+    :over_budget(worst) => all_fit_floats(band)
+      and curve.is_worst(worst, band.given, band.given, band.counts, band.arithmetic)
+      and worst.error.value() > exact.meaning(band.budget.value)
   }
 }
 
 // Rule 8. With a budget that allows the untrimmed error, no refusal at all is left.
 pub proof fn enough_budget_is_accepted(
-  given: [Number],
-  counts: Counts,
-  arithmetic: Arithmetic,
+  band: Band,
   untrimmed: Worst,
-  refused: Budget,
-  enough: Budget,
+  enough: Amount,
   refusal: Refusal,
 ) {
-  require is_first_refusal(
-    :over_budget(untrimmed),
-    given,
-    counts,
-    exact.meaning(refused.value),
-    arithmetic,
-  )
+  require is_first_refusal(:over_budget(untrimmed), band)
   require untrimmed.error.value() <= exact.meaning(enough.value)
-  claim not is_first_refusal(refusal, given, counts, exact.meaning(enough.value), arithmetic)
+  claim not is_first_refusal(refusal, Band { ..band, budget: enough })
 }
 
-pub fn trim(
-  given: [Number],
-  counts: Counts,
-  budget: Budget,
-  arithmetic: Arithmetic,
-  zero_below: Number,
-) -> Trimmed fails Refusal {
-  spec allowed = exact.meaning(budget.value)
-  claim if succeeds { keeps_rules(result, given, counts, budget, arithmetic) }
-  claim if fails refusal {
-    is_first_refusal(refusal, given, counts, allowed, arithmetic)
-  }
-
-  claim if succeeds and arithmetic is not :exact { all_fit_floats(given, counts, allowed) }
+pub fn trim(band: Band, zero_below: Amount) -> Trimmed fails Refusal {
+  claim if succeeds { keeps_rules(result, band) }
+  claim if fails refusal { is_first_refusal(refusal, band) }
+  claim if succeeds and band.arithmetic is not :exact { all_fit_floats(band) }
 
   // No constant gets longer to key in.
   claim if succeeds {
-    every power, constant in given { result.constants[power].text.size <= constant.text.size }
+    every power, constant in band.given { result.constants[power].text.size <= constant.text.size }
   }
 
   // Of each constant's spellings, any that has fewer digits would break rule 1 or 3.
   claim if succeeds {
-    every power, constant in given {
+    every power, constant in band.given {
       any spelling.alternatives(asked) returned spellings {
         identical(asked, constant) and every each in spellings {
           if each.digits() < result.constants[power].digits() {
             shorter = result.constants.with_item_at(power, each)
-            not is_within_budget(given, shorter, counts, allowed, arithmetic)
-              or not terms.are_kept(given, shorter, counts, allowed, arithmetic)
+            not band.holds(shorter) or not terms.are_kept(band, shorter)
           }
         }
       }
@@ -131,10 +95,9 @@ pub fn trim(
 
   // If the budget holds with the noise at 0 and the rest whole, then the noise is printed as 0.
   claim if succeeds {
-    powers = droppable_noise(given, counts, exact.units(budget.value), zero_below)
+    powers = droppable_noise(band, zero_below)
     any number.zero() returned zero {
-      zeroed = noise.with_zeros(given, powers, zero)
-      if is_within_budget(given, zeroed, counts, allowed, arithmetic) {
+      if band.holds(noise.with_zeros(band.given, powers, zero)) {
         every power, kept in result.constants {
           if powers.has(power) { kept.text == "0" }
         }
@@ -143,110 +106,83 @@ pub fn trim(
   }
 
   // Rule 9. With no constant below the size, the curve is trimmed as one without noise.
-  claim if every constant in given { constant.value.abs() >= zero_below.value } {
+  claim if every constant in band.given { constant.value.abs() >= zero_below.value } {
     every noise.trim(_, _, powers, _) returned _ { powers.is_empty() }
   }
 
-  limit = exact.units(budget.value)
-  alternatives = allowed_spellings(given, counts, limit, arithmetic)
-  noisy = droppable_noise(given, counts, limit, zero_below)
-  prove if noisy.first() is some(power) { given[power].value.abs() < zero_below.value }
+  is_in_floats = band.arithmetic is not :exact
+  if is_in_floats { refuse_unstorable(band) }
+  judge = Judge(band)
+  untrimmed = if is_in_floats { some(measure_untrimmed(judge)) } else { none }
 
-  if arithmetic is :exact {
-    band = Band.exact(given, counts, limit)
-    constants = noise.trim(band, alternatives, noisy)
-    return Trimmed { constants, worst: curve.compare(given, constants, counts), untrimmed: none }
-  }
+  noisy = droppable_noise(band, zero_below)
+  prove if noisy.first() is some(power) { band.given[power].value.abs() < zero_below.value }
 
-  refuse_unstorable(given, counts, limit)
-  trim_in_floats(Survey(given, counts, arithmetic), alternatives, noisy, limit)
-}
-
-fn trim_in_floats(
-  survey: Survey,
-  alternatives: [List<Number>],
-  noisy: [Size],
-  limit: Integer,
-) -> Trimmed {
-  proved require Band.in_floats(survey, limit).may_offer(alternatives)
-  proved require noise.may_be_zero(Band.in_floats(survey, limit), noisy)
-
-  untrimmed = survey.measure(survey.given) catch overflow { fail Refusal.overflow(overflow.count) }
-  if untrimmed.error.compare(limit) > 0 { fail Refusal.over_budget(untrimmed) }
-
-  constants = noise.trim(Band.in_floats(survey, limit), alternatives, noisy)
-  worst = survey.measure(constants) catch _ { panic("the search let a reading overflow") }
-  if worst.error.compare(limit) > 0 { panic("the search broke the budget") }
+  constants = noise.trim(judge, allowed_spellings(band), noisy)
+  worst = judge.measure(constants) catch _ { panic("the search let a reading overflow") }
+  if worst.error.compare(band.budget_units()) > 0 { panic("the search broke the budget") }
   Trimmed { constants, worst, untrimmed }
 }
 
-fn refuse_unstorable(given: [Number], counts: Counts, limit: Integer) {
-  claim succeeds == all_fit_floats(given, counts, limit.value())
+fn refuse_unstorable(band: Band) {
+  require band.arithmetic is not :exact
+  claim succeeds == all_fit_floats(band)
   claim if fails refusal {
-    refusal is :too_large(_) | :too_small(_)
-      and is_first_refusal(refusal, given, counts, limit.value(), :float32)
+    refusal is :too_large(_) | :too_small(_) and is_first_refusal(refusal, band)
   }
 
-  for power, constant in given {
-    stored = instrument.store(constant)
-    if not stored.is_finite() { fail Refusal.too_large(power) }
-    if stored == 0.0 and not terms.may_drop(constant, power, counts, limit) {
-      fail Refusal.too_small(power)
-    }
+  for power, constant in band.given {
+    if not instrument.store(constant).is_finite() { fail Refusal.too_large(power) }
+    if terms.is_lost(band, power, constant) { fail Refusal.too_small(power) }
   }
+}
+
+// Refuses a curve that overflows or breaks the budget with its given constants keyed in.
+fn measure_untrimmed(judge: Judge) -> Worst {
+  worst = judge.measure(judge.band.given) catch overflow { fail Refusal.overflow(overflow.count) }
+  if worst.error.compare(judge.band.budget_units()) > 0 { fail Refusal.over_budget(worst) }
+  worst
 }
 
 // Lists each constant's spellings. A term that matters is kept, even where another constant's
 // rounding could hide its loss.
-fn allowed_spellings(
-  given: [Number],
-  counts: Counts,
-  limit: Integer,
-  arithmetic: Arithmetic,
-) -> List<List<Number>> {
-  claim result.size == given.size
-  claim every power, constant in given {
+pub fn allowed_spellings(band: Band) -> List<List<Number>> {
+  claim result.size == band.given.size
+  claim every power, constant in band.given {
     every each in result[power] { each.text.size <= constant.text.size }
   }
 
-  claim every power, constant in given {
-    if terms.matters(constant, power, counts, limit.value()) {
-      every each in result[power] { not instrument.stores_as_zero(each, arithmetic) }
+  claim every power, spellings in result {
+    if terms.matters(band, power) {
+      every each in spellings { not instrument.stores_as_zero(each, band.arithmetic) }
     }
   }
 
   // Nothing else is left out.
-  claim every power, constant in given {
+  claim every power, constant in band.given {
     any spelling.alternatives(asked) returned spellings {
       identical(asked, constant) and every each in spellings {
-        (instrument.stores_as_zero(each, arithmetic)
-            and terms.matters(constant, power, counts, limit.value()))
+        (instrument.stores_as_zero(each, band.arithmetic) and terms.matters(band, power))
           or any allowed in result[power] { identical(allowed, each) }
       }
     }
   }
 
-  List.filled_by(given.size, power => {
-    is_optional = terms.may_drop(given[power], power, counts, limit)
-    spelling.alternatives(given[power])
-      .filter(each => is_optional or not instrument.stores_as_zero(each, arithmetic))
+  List.filled_by(band.given.size, power => {
+    spelling.alternatives(band.given[power]).filter(each => not terms.is_lost(band, power, each))
   })
 }
 
 // Lists the powers whose constants are noise, apart from those whose terms matter (rule 3).
-fn droppable_noise(given: [Number], counts: Counts, limit: Integer, size: Number) -> List<Size> {
-  claim every power in result { power < given.size }
-  claim every power, constant in given {
-    result.has(power)
-      == (constant.value.abs() < size.value
-        and not terms.matters(constant, power, counts, limit.value()))
+fn droppable_noise(band: Band, size: Amount) -> List<Size> {
+  claim every power in result { power < band.given.size }
+  claim every power, constant in band.given {
+    result.has(power) == (constant.value.abs() < size.value and not terms.matters(band, power))
   }
 
   var powers = List<Size>()
-  for power, constant in given {
-    if constant.value.abs() < size.value and terms.may_drop(constant, power, counts, limit) {
-      powers.push(power)
-    }
+  for power, constant in band.given {
+    if constant.value.abs() < size.value and terms.may_drop(band, power) { powers.push(power) }
   }
 
   powers

@@ -1,10 +1,11 @@
 import random
+import ./curve { Counts }
+import ./instrument { Arithmetic }
 import ./shorten
 import ./drawn as inherited
+import ./inputs
 import ./number
 import ./plain { Sensor }
-
-fn numbers(texts: Str) -> List<Number> { texts.words().map(text => number.read(text)) }
 
 fn trimmed(
   given: Str,
@@ -14,9 +15,8 @@ fn trimmed(
   arithmetic: Arithmetic = :exact,
   zero_below: Str = "0",
 ) -> Text {
-  size = number.read(zero_below)
-  result = trim(numbers(given), Counts { first, last }, number.read(budget), arithmetic, size)
-  result.constants.map(constant => constant.text).join(" ")
+  band = inputs.band(given, first, last, budget, arithmetic)
+  inputs.joined(trim(band, number.read(zero_below)).constants)
 }
 
 test "a larger budget drops more digits" {
@@ -109,7 +109,7 @@ test "the budget holds, and no constant could be shorter" (
   given = drawn_curve(drawn)
   counts = Counts { first, last: Int(first) + width }
   budget = number.read("{hundredths}e-2")
-  result = trim(given, counts, budget, :exact, number.zero())
+  result = trim(Band { given, counts, budget, arithmetic: :exact }, number.zero())
   expect plain_worst(given, result.constants, counts) <= budget.value + 1e-9
 
   for power, kept in result.constants {
@@ -132,8 +132,8 @@ test "two constants get the fewest digits of any pair of spellings" (
   given = drawn_curve(drawn)
   counts = Counts { first, last: Int(first) + width }
   budget = number.read("{hundredths}e-2")
-  kept =
-    trim(given, counts, budget, :exact, number.zero()).constants.sum(constant => constant.digits())
+  kept = trim(Band { given, counts, budget, arithmetic: :exact }, number.zero()).constants
+    .sum(constant => constant.digits())
 
   for offset in plain_choices(given[0], 0, counts, budget) {
     for gain in plain_choices(given[1], 1, counts, budget) {
@@ -144,17 +144,9 @@ test "two constants get the fewest digits of any pair of spellings" (
 }
 
 fn expect_rules(sensor: Sensor) {
-  kind = Arithmetic.read(sensor.arithmetic) else panic("a kind")
-  constants = numbers(sensor.constants.join(" "))
-  budget: Budget = number.read(sensor.budget)
+  band = inputs.band_of(sensor)
   size = number.read(sensor.zero_below)
-  result = trim(
-    constants,
-    Counts { first: sensor.first, last: sensor.last },
-    budget,
-    kind,
-    size,
-  ) catch e {
+  result = trim(band, size) catch e {
     expect sensor.refusal() == match e {
       :too_large(power) | :too_small(power) => plain.Refusal.unstorable(power)
       :overflow(count) => :overflow(count)
@@ -164,7 +156,7 @@ fn expect_rules(sensor: Sensor) {
     return
   }
 
-  kept = result.constants.map(constant => constant.text)
+  kept = inputs.texts_of(result.constants)
   expect sensor.refusal() is none
   expect sensor.keeps_budget(kept) and sensor.keeps_terms(kept)
   expect sensor.missed_cuts(kept) == []
