@@ -1,6 +1,4 @@
-import ./number
-
-fn numbers(texts: Str) -> List<Number> { texts.words().map(text => number.read(text)) }
+import ./inputs { numbers }
 
 fn worst_of(given: Str, trimmed: Str, first: Int, last: Int) -> (F64?, Int) {
   worst = compare(numbers(given), numbers(trimmed), Counts { first, last })

@@ -1,11 +1,11 @@
 import random
 import ./drawn
 import ./exact
-import ./number
+import ./inputs
 import ./plain
 
 fn reading_of(constants: Str, count: Int, arithmetic: Arithmetic) -> F64 {
-  F64(read(constants.words().map(text => store(number.read(text))), count, arithmetic))
+  F64(read(inputs.numbers(constants).map(constant => store(constant)), count, arithmetic))
 }
 
 fn each_kind() -> Arithmetic { each(Arithmetic.float32, Arithmetic.float32_fused) }

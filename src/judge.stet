@@ -8,9 +8,7 @@ import ./survey { Overflow, Survey }
 // In floats, the survey takes a while to make, so a run makes one Judge and passes it around.
 pub type Judge { pub readonly band: read Band, pub readonly survey: Survey? }
   claim match @survey {
-    some(floats) => identical(floats.given, @band.given)
-      and floats.counts == @band.counts
-      and floats.arithmetic == @band.arithmetic
+    some(floats) => floats.is_for(@band)
     none => @band.arithmetic is :exact
   }
 
@@ -18,7 +16,7 @@ pub fn Judge.new(band: Band) -> Judge {
   claim identical(result.band, band)
 
   if band.arithmetic is :exact { return Judge { band, survey: none } }
-  Judge { band, survey: Survey(band.given, band.counts, band.arithmetic) }
+  Judge { band, survey: Survey(band) }
 }
 
 // Returns the worst error with these constants keyed in.

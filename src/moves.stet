@@ -5,9 +5,10 @@
 part proofs/moves
 
 import big { Integer }
-import ./curve { Counts }
+import ./band { Band }
+import ./curve
 import ./exact
-import ./instrument { Arithmetic }
+import ./instrument
 import ./number { Number }
 import ./polynomial { evaluate }
 import ./survey { Survey }
@@ -29,20 +30,20 @@ data Pick { power: Size, option: Size }
 data Move { picks: List<Pick>, saving: Int, error: Integer }
 
 type Search {
-  given: List<Number>,
-  arithmetic: Arithmetic,
+  band: read Band,
   options: List<List<Option>>,  // for each power
   picked: List<Size>,           // for each power, which of its options is in use
   kept: List<Number>,           // for each power, that option's number
   probes: List<Probe>,
-  budget: Integer,
+  budget_units: Integer,
 }
+  claim @budget_units.value() == exact.meaning(@band.budget.value)
   claim @picked.size == @options.size == @kept.size
   claim every power, option in @picked {
     option < @options[power].size and identical(@kept[power], @options[power][option].number)
   }
   claim every probe in @probes {
-    probe.has_terms_of(@options) and probe.has_shift_of(@given, @kept)
+    probe.has_terms_of(@options) and probe.has_shift_of(@band.given, @kept)
   }
 
 pub spec fn are_among(kept: [Number], alternatives: [List<Number>]) -> Bool {
@@ -52,37 +53,18 @@ pub spec fn are_among(kept: [Number], alternatives: [List<Number>]) -> Bool {
 }
 
 // Any one spelling with fewer digits would break the budget somewhere in the range.
-pub spec fn are_shortest(
-  kept: [Number],
-  alternatives: [List<Number>],
-  given: [Number],
-  counts: Counts,
-  budget: Int,
-  arithmetic: Arithmetic,
-) -> Bool {
+pub spec fn are_shortest(kept: [Number], alternatives: [List<Number>], band: Band) -> Bool {
   are_among(kept, alternatives) and every power, number in kept {
     every each in alternatives[power] {
-      if each.digits() < number.digits() {
-        not curve.is_within_budget(
-          given,
-          kept.with_item_at(power, each),
-          counts,
-          budget,
-          arithmetic,
-        )
-      }
+      if each.digits() < number.digits() { not band.holds(kept.with_item_at(power, each)) }
     }
   }
 }
 
 // `alternatives` has a list for each given constant. Their last spellings have to fit the budget.
-pub fn propose(
-  given: [Number],
-  alternatives: [List<Number>],
-  probes: [Int],
-  budget: Integer,
-) -> List<Number> {
-  require alternatives.size == given.size and alternatives.all(spellings => spellings.size > 0)
+pub fn propose(band: Band, alternatives: [List<Number>], probes: [Int]) -> List<Number> {
+  require band.arithmetic is :exact
+  require alternatives.size == band.given.size and alternatives.all(spellings => spellings.size > 0)
   claim are_among(result, alternatives)
 
   // Any one spelling with fewer digits would break the budget at a probe.
@@ -90,13 +72,14 @@ pub fn propose(
     every each in alternatives[power] {
       if each.digits() < number.digits() {
         any count in probes {
-          curve.error_at(given, result.with_item_at(power, each), count, :exact) > budget.value()
+          curve.error_at(band.given, result.with_item_at(power, each), count, :exact)
+            > exact.meaning(band.budget.value)
         }
       }
     }
   }
 
-  var search = Search.new(given, :exact, alternatives, probes, budget)
+  var search = Search.new(band, alternatives, probes)
   while search.next_move() is some(move) { search.apply(move) }
   search.kept
 }
@@ -105,24 +88,18 @@ pub fn propose(
 // move. So each move is checked at every count before it's made, since starting again for each such
 // count could go through every combination of spellings. The last spellings have to fit the budget.
 pub fn propose_in_floats(
+  band: Band,
   survey: Survey,
   alternatives: [List<Number>],
   probes: [Int],
-  budget: Integer,
 ) -> List<Number> {
-  proved require every count in probes { survey.counts.first <= count <= survey.counts.last }
-  claim are_shortest(
-    result,
-    alternatives,
-    survey.given,
-    survey.counts,
-    budget.value(),
-    survey.arithmetic,
-  )
+  proved require survey.is_for(band)
+  proved require every count in probes { band.counts.first <= count <= band.counts.last }
+  claim are_shortest(result, alternatives, band)
 
-  var search = Search.new(survey.given, survey.arithmetic, alternatives, probes, budget)
+  var search = Search.new(band, alternatives, probes)
   while search.next_move() is some(move) {
-    invariant every count in search.counts() { survey.counts.first <= count <= survey.counts.last }
+    invariant every count in search.counts() { band.counts.first <= count <= band.counts.last }
 
     match search.breach(move, survey) {
       some(count) => search.add_probe(count)
@@ -141,7 +118,7 @@ fn Search.breach(self, move: Move, survey: Survey) -> Int? {
 
   var kept = @kept
   for pick in move.picks { kept[pick.power] = @options[pick.power][pick.option].number }
-  count = match survey.check(kept, @budget) {
+  count = match survey.check(kept, @budget_units) {
     :within => return none
     :above(worst) => worst.count
     :overflow(first) => first
@@ -152,17 +129,9 @@ fn Search.breach(self, move: Move, survey: Survey) -> Int? {
 }
 
 // Starts with each constant's last option.
-fn Search.new(
-  given: [Number],
-  arithmetic: Arithmetic,
-  alternatives: [List<Number>],
-  probes: [Int],
-  budget: Integer,
-) -> Search {
-  require alternatives.size == given.size and alternatives.all(spellings => spellings.size > 0)
-  claim identical(result.given, given)
-    and result.arithmetic == arithmetic
-    and result.budget == budget
+fn Search.new(band: Band, alternatives: [List<Number>], probes: [Int]) -> Search {
+  require alternatives.size == band.given.size and alternatives.all(spellings => spellings.size > 0)
+  claim identical(result.band, band)
   claim are_options_for(result.options, alternatives) and result.counts() == probes
 
   options = alternatives.map(spellings => spellings.map(number => {
@@ -171,7 +140,7 @@ fn Search.new(
 
   picked: List<Size> = options.map(choices => choices.size - 1)
   kept = options.map(choices => choices[choices.size - 1].number)
-  var search = Search { given, arithmetic, options, picked, kept, probes: [], budget }
+  var search = Search { band, options, picked, kept, probes: [], budget_units: band.budget_units() }
   for count in probes { search.add_probe(count) }
   search
 }
@@ -184,7 +153,7 @@ fn Search.add_probe(edit self, count: Int) {
     @options[power].map(option => weight.mul(option.units))
   })
 
-  target = evaluate(curve.coefficients(@given), count)
+  target = evaluate(curve.coefficients(@band.given), count)
   shift = evaluate(curve.coefficients(@kept), count).sub(target)
   @probes.push(Probe { count, target, terms, shift })
 }
@@ -255,7 +224,7 @@ fn Search.gentlest_cut(self) -> Move? {
       if saving <= 0 { continue }
 
       picks = [Pick { power, option }]
-      error = @worst_within(picks, best?.error else @budget) else continue
+      error = @worst_within(picks, best?.error else @budget_units) else continue
       if best is some(rival) and error == rival.error and saving <= rival.saving { continue }
       best = Move { picks, saving, error }
     }
@@ -267,7 +236,7 @@ fn Search.gentlest_cut(self) -> Move? {
 // Respells two constants at once, so that their errors may cancel, or one may take a digit back for
 // the other to lose two. Returns the trade that saves most digits, and then leaves the least error.
 fn Search.best_trade(self) -> Move? {
-  error = @worst_within([], @budget) else panic("every move keeps to the budget")
+  error = @worst_within([], @budget_units) else panic("every move keeps to the budget")
   var best = Move { picks: [], saving: 0, error }
   for high in 0..@options.size {
     for low in 0..high { @improve_by_trade(edit best, low, high) }
@@ -284,7 +253,7 @@ fn Search.improve_by_trade(self, edit best: Move, low: Size, high: Size) {
       if saving < best.saving { continue }
 
       picks = [Pick { power: low, option: low_option }, Pick { power: high, option: high_option }]
-      error = @worst_within(picks, @budget) else continue
+      error = @worst_within(picks, @budget_units) else continue
       if saving == best.saving and error.compare(best.error) >= 0 { continue }
       best = Move { picks, saving, error }
     }
@@ -307,17 +276,17 @@ fn Search.worst_within(self, picks: [Pick], limit: Integer) -> Integer? {
 
 // Returns none if the reading wouldn't be finite.
 fn Search.error_after(self, picks: [Pick], probe: Probe) -> Integer? {
-  proved require probe.has_terms_of(@options) and probe.has_shift_of(@given, @kept)
+  proved require probe.has_terms_of(@options) and probe.has_shift_of(@band.given, @kept)
   claim if picks is [only] {
     match result {
-      some(error) =>
-        error.value() == curve.error_at(@given, @kept_after(only), probe.count, @arithmetic)
-      none => not curve.is_finite_at(@kept_after(only), probe.count, @arithmetic)
+      some(error) => error.value()
+        == curve.error_at(@band.given, @kept_after(only), probe.count, @band.arithmetic)
+      none => not curve.is_finite_at(@kept_after(only), probe.count, @band.arithmetic)
     }
   }
 
-  if @arithmetic is not :exact {
-    reading = instrument.read(@stored_after(picks), probe.count, @arithmetic)
+  if @band.arithmetic is not :exact {
+    reading = instrument.read(@stored_after(picks), probe.count, @band.arithmetic)
     return exact.distance(F64(reading), probe.target)
   }
 

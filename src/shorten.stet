@@ -80,13 +80,13 @@ fn search_from(judge: Judge, alternatives: [List<Number>], start: Start) -> List
   spellings = start.spellings(alternatives)
   var probes = first_probes(judge.band.counts)
   if judge.survey is some(floats) {
-    return moves.propose_in_floats(floats, spellings, probes, judge.band.budget_units())
+    return moves.propose_in_floats(judge.band, floats, spellings, probes)
   }
 
   loop {
     invariant every count in probes { judge.band.counts.first <= count <= judge.band.counts.last }
 
-    kept = moves.propose(judge.band.given, spellings, probes, judge.band.budget_units())
+    kept = moves.propose(judge.band, spellings, probes)
     breach = judge.breach(kept) else return kept
 
     // No later proposal can break the budget at this count, so the loop ends.

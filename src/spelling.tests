@@ -1,10 +1,9 @@
 import random
 import ./drawn
+import ./inputs
 import ./plain
 
-fn listed(text: Str) -> Text {
-  alternatives(number.read(text)).map(each => each.text).join(" ")
-}
+fn listed(text: Str) -> Text { inputs.joined(alternatives(number.read(text))) }
 
 test "a number is written the shorter way, and plainly in a tie" {
   expect Scaled.of(-0.0).text() == "0"

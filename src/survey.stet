@@ -3,6 +3,7 @@
 
 import big { Integer }
 import parallel
+import ./band { Band }
 import ./chord { Chord }
 import ./curve { Counts, Worst }
 import ./exact
@@ -38,16 +39,15 @@ spec fn cover(chords: [Chord], counts: Counts) -> Bool {
     and every at in 1..chords.size { chords[at].counts.first == chords[at - 1].counts.last + 1 }
 }
 
-pub fn Survey.new(
-  given: [Number],
-  counts: Counts,
-  arithmetic: Arithmetic,
-  depth: Size = halvings,
-) -> Survey {
-  require arithmetic is not :exact
-  claim identical(result.given, given) and result.counts == counts
-  claim result.arithmetic == arithmetic
+pub spec fn Survey.is_for(self, band: Band) -> Bool {
+  identical(@given, band.given) and @counts == band.counts and @arithmetic == band.arithmetic
+}
 
+pub fn Survey.new(band: Band, depth: Size = halvings) -> Survey {
+  require band.arithmetic is not :exact
+  claim result.is_for(band)
+
+  Band { given, counts, arithmetic, .. } = band
   coefficients = curve.coefficients(given)
   chords = chords_of(coefficients, counts, depth)
   Survey { given, counts, arithmetic, coefficients, chords }
@@ -102,31 +102,31 @@ pub fn Survey.measure(self, kept: [Number]) -> Worst fails Overflow {
   }
 }
 
-// Looks at just a few counts, and returns one at which these constants break the limit. None says
+// Looks at just a few counts, and returns one at which these constants break the budget. None says
 // nothing about the other counts.
-pub fn Survey.glance(self, kept: [Number], limit: Integer) -> Int? {
+pub fn Survey.glance(self, kept: [Number], budget: Integer) -> Int? {
   claim if result is not none {
-    not curve.is_within_budget(@given, kept, @counts, limit.value(), @arithmetic)
+    not curve.is_within_budget(@given, kept, @counts, budget.value(), @arithmetic)
   }
 
-  @worst_sample(kept, limit, sparse_stride) else @worst_sample(kept, limit, 1)
+  @worst_sample(kept, budget, sparse_stride) else @worst_sample(kept, budget, 1)
 }
 
-// Of the counts that end every `stride`th chord, returns the one that's furthest above the limit.
-fn Survey.worst_sample(self, kept: [Number], limit: Integer, stride: Size) -> Int? {
+// Of the counts that end every `stride`th chord, returns the one that's furthest above the budget.
+fn Survey.worst_sample(self, kept: [Number], budget: Integer, stride: Size) -> Int? {
   require stride > 0
   claim if result is some(count) {
     @counts.first <= count <= @counts.last
-      and not curve.is_within_at(@given, kept, count, @arithmetic, limit.value())
+      and not curve.is_within_at(@given, kept, count, @arithmetic, budget.value())
   }
 
   stored = kept.map(constant => instrument.store(constant))
-  var worst: Int? = none, most = copy limit
+  var worst: Int? = none, most = copy budget
   for at in 0..@chords.size by stride {
-    invariant limit.value() <= most.value()
+    invariant budget.value() <= most.value()
     invariant if worst is some(found) {
       @counts.first <= found <= @counts.last
-        and not curve.is_within_at(@given, kept, found, @arithmetic, limit.value())
+        and not curve.is_within_at(@given, kept, found, @arithmetic, budget.value())
     }
 
     line = @chords[at]

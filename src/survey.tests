@@ -1,13 +1,11 @@
 import random
 import ./drawn
-import ./number
+import ./inputs { numbers }
 import ./plain
 
-fn numbers(texts: Str) -> List<Number> { texts.words().map(text => number.read(text)) }
-
 fn untrimmed(given: Str, first: Int, last: Int) -> Worst {
-  Survey(numbers(given), Counts { first, last }, :float32, each(0, 2, halvings))
-    .measure(numbers(given))
+  band = inputs.band(given, first, last, "0", :float32)
+  Survey(band, each(0, 2, halvings)).measure(band.given)
 }
 
 fn worst_at(error: F64, count: Int) -> Worst { Worst { error: exact.units(error), count } }
@@ -35,10 +33,8 @@ test "a survey finds what the plain model does, however long its chords are" (se
     if rng.chance(0.7) { text } else { roundings[rng.below(roundings.size)] }
   })
 
-  kind = Arithmetic.read(sensor.arithmetic) else panic("a kind")
-  counts = Counts { first: sensor.first, last: sensor.last }
-  survey = Survey(numbers(sensor.constants.join(" ")), counts, kind, rng.below(10))
-  kept = numbers(keyed_in.join(" "))
+  survey = Survey(inputs.band_of(sensor), rng.below(10))
+  kept = inputs.read_all(keyed_in)
   if sensor.overflow(keyed_in) is some(count) {
     expect survey.measure(kept) fails Overflow { count: found } and found == count
     expect survey.check(kept, exact.units(F64.max_value())) == :overflow(count)
@@ -54,8 +50,8 @@ test "a survey finds what the plain model does, however long its chords are" (se
 // Only 16777217 is misread, by 1.
 test "a glance finds a breach at the end of a chord, and may miss one elsewhere" {
   line = numbers("0 1")
-  counts = Counts { first: 16_777_210, last: 16_777_218 }
-  expect Survey(line, counts, :float32).glance(line, exact.units(0.5)) == 16_777_217
-  expect Survey(line, counts, :float32).glance(line, exact.units(1.0)) is none
-  expect Survey(line, counts, :float32, 0).glance(line, exact.units(0.5)) is none
+  band = inputs.band("0 1", 16_777_210, 16_777_218, "0", :float32)
+  expect Survey(band).glance(line, exact.units(0.5)) == 16_777_217
+  expect Survey(band).glance(line, exact.units(1.0)) is none
+  expect Survey(band, 0).glance(line, exact.units(0.5)) is none
 }

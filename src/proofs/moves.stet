@@ -32,7 +32,7 @@ spec fn Search.kept_after(self, pick: Pick) -> [Number] {
 // Using this option, and changing nothing else, would break the limit at a probe.
 spec fn Search.is_too_far(self, pick: Pick, limit: Int) -> Bool {
   any probe in @probes {
-    not curve.is_within_at(@given, @kept_after(pick), probe.count, @arithmetic, limit)
+    not curve.is_within_at(@band.given, @kept_after(pick), probe.count, @band.arithmetic, limit)
   }
 }
 
@@ -40,7 +40,7 @@ spec fn Search.is_too_far(self, pick: Pick, limit: Int) -> Bool {
 spec fn Search.rules_out_cut(self, power: Int, option: Int) -> Bool {
   if 0 <= power < @options.size and 0 <= option < @options[power].size {
     @options[power][option].digits >= @options[power][@picked[power]].digits
-      or @is_too_far(Pick { power, option }, @budget.value())
+      or @is_too_far(Pick { power, option }, @budget_units.value())
   } else {
     true
   }
