@@ -61,10 +61,16 @@ pub spec fn are_shortest(kept: [Number], alternatives: [List<Number>], band: Ban
   }
 }
 
-// `alternatives` has a list for each given constant. Their last spellings have to fit the budget.
-pub fn propose(band: Band, alternatives: [List<Number>], probes: [Int]) -> List<Number> {
+// `alternatives` has a list for each given constant. `start` has one spelling from each list, and
+// has to keep the budget.
+pub fn propose(
+  band: Band,
+  alternatives: [List<Number>],
+  start: [Number],
+  probes: [Int],
+) -> List<Number> {
   require band.arithmetic is :exact
-  require alternatives.size == band.given.size and alternatives.all(spellings => spellings.size > 0)
+  require alternatives.size == start.size == band.given.size
   claim are_among(result, alternatives)
 
   // Any one spelling with fewer digits would break the budget at a probe.
@@ -79,25 +85,26 @@ pub fn propose(band: Band, alternatives: [List<Number>], probes: [Int]) -> List<
     }
   }
 
-  var search = Search.new(band, alternatives, probes)
+  var search = Search.new(band, alternatives, start, probes)
   while search.next_move() is some(move) { search.apply(move) }
   search.kept
 }
 
 // Rounding to floats can break the budget at one count in millions, and at another after the next
 // move. So each move is checked at every count before it's made, since starting again for each such
-// count could go through every combination of spellings. The last spellings have to fit the budget.
+// count could go through every combination of spellings. `start` is as for `propose`.
 pub fn propose_in_floats(
   band: Band,
   survey: Survey,
   alternatives: [List<Number>],
+  start: [Number],
   probes: [Int],
 ) -> List<Number> {
   proved require survey.is_for(band)
   proved require every count in probes { band.counts.first <= count <= band.counts.last }
   claim are_shortest(result, alternatives, band)
 
-  var search = Search.new(band, alternatives, probes)
+  var search = Search.new(band, alternatives, start, probes)
   while search.next_move() is some(move) {
     invariant every count in search.counts() { band.counts.first <= count <= band.counts.last }
 
@@ -128,9 +135,8 @@ fn Search.breach(self, move: Move, survey: Survey) -> Int? {
   count
 }
 
-// Starts with each constant's last option.
-fn Search.new(band: Band, alternatives: [List<Number>], probes: [Int]) -> Search {
-  require alternatives.size == band.given.size and alternatives.all(spellings => spellings.size > 0)
+fn Search.new(band: Band, alternatives: [List<Number>], start: [Number], probes: [Int]) -> Search {
+  require alternatives.size == start.size == band.given.size
   claim identical(result.band, band)
   claim are_options_for(result.options, alternatives) and result.counts() == probes
 
@@ -138,8 +144,12 @@ fn Search.new(band: Band, alternatives: [List<Number>], probes: [Int]) -> Search
     Option { number, digits: number.digits(), units: exact.units(number.value) }
   }))
 
-  picked: List<Size> = options.map(choices => choices.size - 1)
-  kept = options.map(choices => choices[choices.size - 1].number)
+  picked: List<Size> = List.filled_by(start.size, power => {
+    alternatives[power].find_where(each => each.is_same(start[power]))
+      else panic("the start is among the alternatives")
+  })
+
+  kept = List.filled_by(picked.size, power => options[power][picked[power]].number)
   var search = Search { band, options, picked, kept, probes: [], budget_units: band.budget_units() }
   for count in probes { search.add_probe(count) }
   search

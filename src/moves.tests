@@ -1,12 +1,14 @@
 import ./inputs
 import ./instrument { Arithmetic }
+import ./shorten
 import ./spelling
 
 // The only probe is 0, so the search has to find the others that it needs.
 fn proposed(texts: Str, last: Int, budget: Str, arithmetic: Arithmetic) -> Text {
   band = inputs.band(texts, 0, last, budget, arithmetic)
   alternatives = band.given.map(constant => spelling.alternatives(constant))
-  inputs.joined(propose_in_floats(band, Survey(band), alternatives, [0]))
+  start = shorten.given_values(band, alternatives)
+  inputs.joined(propose_in_floats(band, Survey(band), alternatives, start, [0]))
 }
 
 test "digits that a float doesn't hold are dropped at no cost" {

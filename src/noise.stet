@@ -20,24 +20,19 @@ pub fn with_zeros(given: [Number], powers: [Size], zero: Number) -> List<Number>
 }
 
 // Chooses a table with 0 at these powers. If they can't all be 0 within the budget, the smallest
-// terms go first. Each list in `alternatives` ends with a spelling of the given value.
+// terms go first.
 pub fn trim(
   judge: Judge,
   alternatives: [List<Number>],
   powers: [Size],
   effort: Size = compensate.max_effort,
 ) -> List<Number> {
-  require alternatives.size == judge.band.given.size
-  require every power, spellings in alternatives {
-    spellings.last()?.value == judge.band.given[power].value
-  }
-
   proved require judge.band.may_offer(alternatives) and may_be_zero(judge.band, powers)
   claim shorten.is_trimmed(result, judge.band, alternatives)
   claim if judge.band.arithmetic is :exact { judge.band.holds(result) }
   claim if powers.is_empty() {
     every shorten.table_from(_, offered, start) returned _ {
-      is_usual(offered, start, alternatives)
+      is_usual(offered, start, judge.band, alternatives)
     }
   }
 
@@ -50,11 +45,11 @@ pub fn trim(
   // Rule 9. Noise is kept only if the usual trimming was tried, and kept some too.
   claim number.are_zero_at(result, powers)
     or any shorten.table_from(_, offered, start) returned usual {
-      is_usual(offered, start, alternatives) and not number.are_zero_at(usual, powers)
+      is_usual(offered, start, judge.band, alternatives) and not number.are_zero_at(usual, powers)
     }
 
   zero = number.zero()
-  whole = Start { constants: untrimmed(alternatives), zeros: [] }
+  whole = Start { constants: shorten.given_values(judge.band, alternatives), zeros: [] }
   if powers.is_empty() { return shorten.table_from(judge, alternatives, whole) }
   if find_start(judge, alternatives, powers, zero, effort) is some(start) {
     return shorten.table_from(judge, alternatives, start)
@@ -83,21 +78,19 @@ pub fn trim(
 }
 
 // This is how a run without noise is trimmed: with every spelling, and from the given values.
-spec fn is_usual(offered: [List<Number>], start: Start, alternatives: [List<Number>]) -> Bool {
+spec fn is_usual(
+  offered: [List<Number>],
+  start: Start,
+  band: Band,
+  alternatives: [List<Number>],
+) -> Bool {
   identical(offered, alternatives)
     and start.zeros.is_empty()
-    and start.constants.size == alternatives.size
-    and every power, constant in start.constants {
-      identical(some(constant), alternatives[power].last())
-    }
+    and shorten.are_given_values(start.constants, band, alternatives)
 }
 
 pub spec fn may_be_zero(band: Band, powers: [Size]) -> Bool {
   every power in powers { power < band.given.size and not terms.matters(band, power) }
-}
-
-fn untrimmed(alternatives: [List<Number>]) -> List<Number> {
-  alternatives.map(spellings => spellings[spellings.size - 1])
 }
 
 fn are_zero(kept: [Number], powers: [Size]) -> Bool {
@@ -120,7 +113,11 @@ fn find_start(
   claim if judge.band.holds(with_zeros(judge.band.given, zeros, zero)) { result is not none }
   claim if result is some(start) { start.suits(judge.band) and start.zeros == zeros }
 
-  whole = Start { constants: with_zeros(untrimmed(alternatives), zeros, zero), zeros }
+  whole = Start {
+    constants: with_zeros(shorten.given_values(judge.band, alternatives), zeros, zero),
+    zeros,
+  }
+
   if judge.allows(with_zeros(judge.band.given, zeros, zero)) { return whole }
 
   Start { constants: try compensate.find(judge, whole.spellings(alternatives), effort), zeros }

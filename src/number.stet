@@ -89,6 +89,13 @@ fn stray(text: Str, at: Size) -> Flaw {
   :stray(character, at)
 }
 
+// Unlike ==, this tells a proof that either number can stand in for the other.
+pub fn Number.is_same(self, other: Number) -> Bool {
+  claim result == identical(self, other)
+
+  @text == other.text and @value.bits() == other.value.bits()
+}
+
 pub fn Number.digits(self) -> Size { significant_digits(@text) }
 
 pub fn total_digits(numbers: [Number]) -> Int { numbers.sum(number => number.digits()) }

@@ -12,7 +12,8 @@ import ./moves
 // often it has to try again, and never whether the budget holds.
 const probe_spans = 32
 
-// Constants that keep the budget together. Those at the powers in `zeros` have to stay 0.
+// Where a search starts: constants that keep the budget together. Those at the powers in `zeros`
+// have to stay 0.
 pub data Start { constants: List<Number>, zeros: List<Size> }
 
 pub spec fn Start.suits(self, band: Band) -> Bool {
@@ -30,7 +31,8 @@ pub spec fn is_trimmed(kept: [Number], band: Band, alternatives: [List<Number>])
     }
 }
 
-// Lists the spellings that the search may use. The start's own come last.
+// Lists the spellings that a search from here may use. Of two equal moves the search makes the
+// earlier, so the start's own spelling, which is listed last, loses a tie.
 pub fn Start.spellings(self, alternatives: [List<Number>]) -> List<List<Number>> {
   claim result.size == alternatives.size and every power, spellings in result {
     (every each in spellings {
@@ -40,11 +42,9 @@ pub fn Start.spellings(self, alternatives: [List<Number>]) -> List<List<Number>>
   }
 
   List.filled_by(alternatives.size, power => {
-    if @zeros.has(power) {
-      [@constants[power]]
-    } else {
-      ending_with(alternatives[power], @constants[power])
-    }
+    own = @constants[power]
+    if @zeros.has(power) { return [own] }
+    alternatives[power].filter(each => not each.is_same(own)) + [own]
   })
 }
 
@@ -52,13 +52,26 @@ spec fn is_among(spelling: Number, spellings: [Number]) -> Bool {
   any each in spellings { identical(each, spelling) }
 }
 
-// Sorting moves `last` to the end, and leaves the rest in order.
-fn ending_with(take spellings: List<Number>, last: Number) -> List<Number> {
-  claim every each in result { identical(each, last) or is_among(each, old spellings) }
-  claim every each in old spellings { is_among(each, result) }
+// Picks out each constant's spelling that has its given value.
+pub fn given_values(band: Band, alternatives: [List<Number>]) -> List<Number> {
+  claim are_given_values(result, band, alternatives)
 
-  if not spellings.any(each => each.text == last.text) { spellings.push(last) }
-  spellings.sorted_by(each => each.text == last.text)
+  List.filled_by(band.given.size, power => {
+    alternatives[power].last_where(each => each.value == band.given[power].value)
+      else panic("a constant can always keep its value")
+  })
+}
+
+pub spec fn are_given_values(
+  constants: [Number],
+  band: Band,
+  alternatives: [List<Number>],
+) -> Bool {
+  constants.size == band.given.size
+    and constants.size <= alternatives.size
+    and every power, constant in constants {
+      constant.value == band.given[power].value and is_among(constant, alternatives[power])
+    }
 }
 
 // The search never adds to its start's digits, so the answer has no more than any hand table.
@@ -80,13 +93,13 @@ fn search_from(judge: Judge, alternatives: [List<Number>], start: Start) -> List
   spellings = start.spellings(alternatives)
   var probes = first_probes(judge.band.counts)
   if judge.survey is some(floats) {
-    return moves.propose_in_floats(judge.band, floats, spellings, probes)
+    return moves.propose_in_floats(judge.band, floats, spellings, start.constants, probes)
   }
 
   loop {
     invariant every count in probes { judge.band.counts.first <= count <= judge.band.counts.last }
 
-    kept = moves.propose(judge.band, spellings, probes)
+    kept = moves.propose(judge.band, spellings, start.constants, probes)
     breach = judge.breach(kept) else return kept
 
     // No later proposal can break the budget at this count, so the loop ends.
