@@ -135,3 +135,18 @@ fn smallest_first(band: Band, powers: [Size]) -> List<Size> {
 fn term_size(band: Band, power: Size) -> Integer {
   exact.units(band.given[power].value).abs().mul(band.weight(power))
 }
+
+// Lists the powers whose constants are noise, apart from those whose terms matter (rule 3).
+pub fn droppable_powers(band: Band, size: number.Amount) -> List<Size> {
+  claim every power in result { power < band.given.size }
+  claim every power, constant in band.given {
+    result.has(power) == (constant.value.abs() < size.value and not terms.matters(band, power))
+  }
+
+  var powers = List<Size>()
+  for power, constant in band.given {
+    if constant.value.abs() < size.value and terms.may_drop(band, power) { powers.push(power) }
+  }
+
+  powers
+}

@@ -2,7 +2,7 @@ import random
 import ./drawn
 import ./inputs
 import ./plain { Sensor }
-import ./trim { allowed_spellings }
+import ./spelling
 
 fn trimmed(sensor: Sensor, effort: Size) -> List<Text> {
   band = inputs.band_of(sensor)
@@ -11,7 +11,7 @@ fn trimmed(sensor: Sensor, effort: Size) -> List<Text> {
     if sensor.is_droppable_noise(power) { powers.push(power) }
   }
 
-  inputs.texts_of(trim(Judge(band), allowed_spellings(band), powers, effort))
+  inputs.texts_of(trim(Judge(band), spelling.allowed(band), powers, effort))
 }
 
 fn has_no_noise(sensor: Sensor, kept: [Text]) -> Bool {

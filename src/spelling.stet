@@ -2,6 +2,9 @@
 
 import ./decimal { Decimal }
 import ./number { Number }
+import ./band
+import ./instrument
+import ./terms
 
 // The number `digits` * 10^`exponent`. It has at most 17 digits, which is enough for any double.
 pub data Scaled { digits: Int, exponent: Int }
@@ -71,4 +74,33 @@ fn read_finite(text: Str) -> Number? {
     if flaw is :not_finite { return none }
     panic("a spelling that was made here {flaw.description()}")
   }
+}
+
+// Lists each constant's spellings. A term that matters is kept, even where another constant's
+// rounding could hide its loss.
+pub fn allowed(band: band.Band) -> List<List<Number>> {
+  claim result.size == band.given.size
+  claim every power, constant in band.given {
+    every each in result[power] { each.text.size <= constant.text.size }
+  }
+
+  claim every power, spellings in result {
+    if terms.matters(band, power) {
+      every each in spellings { not instrument.stores_as_zero(each, band.arithmetic) }
+    }
+  }
+
+  // Nothing else is left out.
+  claim every power, constant in band.given {
+    any alternatives(asked) returned spellings {
+      identical(asked, constant) and every each in spellings {
+        (instrument.stores_as_zero(each, band.arithmetic) and terms.matters(band, power))
+          or any allowed in result[power] { identical(allowed, each) }
+      }
+    }
+  }
+
+  List.filled_by(band.given.size, power => {
+    alternatives(band.given[power]).filter(each => not terms.is_lost(band, power, each))
+  })
 }

@@ -95,7 +95,7 @@ pub fn trim(band: Band, zero_below: Amount) -> Trimmed fails Refusal {
 
   // If the budget holds with the noise at 0 and the rest whole, then the noise is printed as 0.
   claim if succeeds {
-    powers = droppable_noise(band, zero_below)
+    powers = noise.droppable_powers(band, zero_below)
     any number.zero() returned zero {
       if band.holds(noise.with_zeros(band.given, powers, zero)) {
         every power, kept in result.constants {
@@ -115,10 +115,10 @@ pub fn trim(band: Band, zero_below: Amount) -> Trimmed fails Refusal {
   judge = Judge(band)
   untrimmed = if is_in_floats { some(measure_untrimmed(judge)) } else { none }
 
-  noisy = droppable_noise(band, zero_below)
+  noisy = noise.droppable_powers(band, zero_below)
   prove if noisy.first() is some(power) { band.given[power].value.abs() < zero_below.value }
 
-  constants = noise.trim(judge, allowed_spellings(band), noisy)
+  constants = noise.trim(judge, spelling.allowed(band), noisy)
   worst = judge.measure(constants) catch _ { panic("the search let a reading overflow") }
   if worst.error.compare(band.budget_units()) > 0 { panic("the search broke the budget") }
   Trimmed { constants, worst, untrimmed }
@@ -142,48 +142,4 @@ fn measure_untrimmed(judge: Judge) -> Worst {
   worst = judge.measure(judge.band.given) catch overflow { fail Refusal.overflow(overflow.count) }
   if worst.error.compare(judge.band.budget_units()) > 0 { fail Refusal.over_budget(worst) }
   worst
-}
-
-// Lists each constant's spellings. A term that matters is kept, even where another constant's
-// rounding could hide its loss.
-pub fn allowed_spellings(band: Band) -> List<List<Number>> {
-  claim result.size == band.given.size
-  claim every power, constant in band.given {
-    every each in result[power] { each.text.size <= constant.text.size }
-  }
-
-  claim every power, spellings in result {
-    if terms.matters(band, power) {
-      every each in spellings { not instrument.stores_as_zero(each, band.arithmetic) }
-    }
-  }
-
-  // Nothing else is left out.
-  claim every power, constant in band.given {
-    any spelling.alternatives(asked) returned spellings {
-      identical(asked, constant) and every each in spellings {
-        (instrument.stores_as_zero(each, band.arithmetic) and terms.matters(band, power))
-          or any allowed in result[power] { identical(allowed, each) }
-      }
-    }
-  }
-
-  List.filled_by(band.given.size, power => {
-    spelling.alternatives(band.given[power]).filter(each => not terms.is_lost(band, power, each))
-  })
-}
-
-// Lists the powers whose constants are noise, apart from those whose terms matter (rule 3).
-fn droppable_noise(band: Band, size: Amount) -> List<Size> {
-  claim every power in result { power < band.given.size }
-  claim every power, constant in band.given {
-    result.has(power) == (constant.value.abs() < size.value and not terms.matters(band, power))
-  }
-
-  var powers = List<Size>()
-  for power, constant in band.given {
-    if constant.value.abs() < size.value and terms.may_drop(band, power) { powers.push(power) }
-  }
-
-  powers
 }
