@@ -38,11 +38,7 @@ type Compensation {
 }
 
 // Returns one of each constant's spellings, or none if no combination is found to keep the budget.
-pub fn find(
-  judge: Judge,
-  alternatives: [List<Number>],
-  effort: Size = max_effort,
-) -> List<Number>? {
+pub fn find(judge: Judge, alternatives: [List<Number>], effort: Size) -> List<Number>? {
   require alternatives.size > 0
   claim if result is some(found) { moves.are_among(found, alternatives) }
   claim if judge.band.arithmetic is not :exact { Judge.breach.calls.size <= max_surveys }

@@ -4,7 +4,7 @@ import ./plain { Sensor }
 
 fn found(sensor: Sensor, choices: [List<Text>]) -> List<Text>? {
   alternatives = choices.map(texts => inputs.read_all(texts))
-  inputs.texts_of(try find(Judge(inputs.band_of(sensor)), alternatives))
+  inputs.texts_of(try find(Judge(inputs.band_of(sensor)), alternatives, max_effort))
 }
 
 test "three roundings make up for a lost term where no two would" {

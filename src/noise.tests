@@ -28,7 +28,8 @@ test "however soon the search gives up, the option loses no zeros and no hand ta
     expect sensor.keeps_budget(kept) and sensor.missed_cuts(kept) == []
     expect sensor.shorter_by_hand(kept) == []
 
-    without = trimmed(Sensor { ..sensor, zero_below: "0" }, effort)
+    band = inputs.band_of(sensor)
+    without = inputs.texts_of(shorten.usual_table(Judge(band), spelling.allowed(band)))
     if has_no_noise(sensor, without) { expect has_no_noise(sensor, kept) }
   }
 }

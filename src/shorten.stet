@@ -74,6 +74,22 @@ pub spec fn are_given_values(
     }
 }
 
+// The table for a run without noise: it starts from the given values, and may use every spelling.
+pub fn usual_table(judge: Judge, alternatives: [List<Number>]) -> List<Number> {
+  proved require judge.band.may_offer(alternatives)
+  claim is_trimmed(result, judge.band, alternatives)
+  claim if judge.band.arithmetic is :exact { judge.band.holds(result) }
+  claim any table_from(_, offered, start) returned found {
+    identical(found, result)
+      and identical(offered, alternatives)
+      and start.zeros.is_empty()
+      and are_given_values(start.constants, judge.band, alternatives)
+  }
+
+  whole = Start { constants: given_values(judge.band, alternatives), zeros: [] }
+  table_from(judge, alternatives, whole)
+}
+
 // The search never adds to its start's digits, so the answer has no more than any hand table.
 pub fn table_from(judge: Judge, alternatives: [List<Number>], start: Start) -> List<Number> {
   proved require judge.band.may_offer(alternatives) and start.suits(judge.band)

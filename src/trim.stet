@@ -1,4 +1,8 @@
 // Trims a curve's constants, or says why an instrument can't have them.
+//
+// spelling.stet lists the ways to write each constant, and shorten.stet chooses among them. If some
+// constants are noise, noise.stet first finds where shorten.stet should start. Whichever way the
+// table was chosen, it's measured here at every raw count.
 
 import ./band { Band }
 import ./curve { Worst }
@@ -7,6 +11,7 @@ import ./instrument
 import ./judge { Judge }
 import ./noise
 import ./number { Amount, Number }
+import ./shorten
 import ./spelling
 import ./terms
 
@@ -96,7 +101,7 @@ pub fn trim(band: Band, zero_below: Amount) -> Trimmed fails Refusal {
   // If the budget holds with the noise at 0 and the rest whole, then the noise is printed as 0.
   claim if succeeds {
     powers = noise.droppable_powers(band, zero_below)
-    any number.zero() returned zero {
+    powers.is_empty() or any number.zero() returned zero {
       if band.holds(noise.with_zeros(band.given, powers, zero)) {
         every power, kept in result.constants {
           if powers.has(power) { kept.text == "0" }
@@ -107,7 +112,10 @@ pub fn trim(band: Band, zero_below: Amount) -> Trimmed fails Refusal {
 
   // Rule 9. With no constant below the size, the curve is trimmed as one without noise.
   claim if every constant in band.given { constant.value.abs() >= zero_below.value } {
-    every noise.trim(_, _, powers, _) returned _ { powers.is_empty() }
+    noise.trim never called
+      and if succeeds {
+        any shorten.usual_table(_, _) returned usual { identical(usual, result.constants) }
+      }
   }
 
   is_in_floats = band.arithmetic is not :exact
@@ -118,7 +126,13 @@ pub fn trim(band: Band, zero_below: Amount) -> Trimmed fails Refusal {
   noisy = noise.droppable_powers(band, zero_below)
   prove if noisy.first() is some(power) { band.given[power].value.abs() < zero_below.value }
 
-  constants = noise.trim(judge, spelling.allowed(band), noisy)
+  alternatives = spelling.allowed(band)
+  constants = if noisy.is_empty() {
+    shorten.usual_table(judge, alternatives)
+  } else {
+    noise.trim(judge, alternatives, noisy)
+  }
+
   worst = judge.measure(constants) catch _ { panic("the search let a reading overflow") }
   if worst.error.compare(band.budget_units()) > 0 { panic("the search broke the budget") }
   Trimmed { constants, worst, untrimmed }
