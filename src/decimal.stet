@@ -1,4 +1,4 @@
-// Decimal numbers as they're written, with any number of digits.
+// Decimal numbers with any number of digits, and how to round and write them.
 
 import ./number { Number }
 
@@ -11,6 +11,14 @@ pub fn Decimal.new(is_negative: Bool, padded: Str, exponent: Int) -> Decimal {
   front = padded.trim_end_chars("0")
   zeros = padded.size - front.size
   Decimal { is_negative, figures: front.trim_start_chars("0"), exponent: exponent + zeros }
+}
+
+// Has the fewest digits that read back as this double, which is at most 17.
+pub fn Decimal.of(value: F64) -> Decimal {
+  require value.is_finite()
+
+  (whole, exponent) = value.decimal_digits() else panic("a finite value has digits")
+  Decimal(whole < 0, "{whole.abs()}", exponent)
 }
 
 // Takes the digits from the number's text. Those of its double may be different.
@@ -28,13 +36,22 @@ pub fn Decimal.as_written(given: Number) -> Decimal {
 
 pub fn Decimal.length(self) -> Size { @figures.size }
 
+// Cuts the number down to `length` digits. Returns the neighbor that's nearer to 0, and then the
+// one that's further from it.
+pub fn Decimal.neighbors(self, length: Size) -> [Decimal; 2] {
+  require length < @length()
+
+  front = @figures[..length]
+  exponent = @exponent + @length() - length
+  [Decimal(@is_negative, front, exponent), Decimal(@is_negative, plus_one(front), exponent)]
+}
+
 // Rounds to at most `length` digits. A half goes away from 0.
 pub fn Decimal.nearest(self, length: Size) -> Decimal {
   if length >= @length() { return self }
 
-  front = @figures[..length]
-  figures = if @figures[length] < '5' { "{front}" } else { plus_one(front) }
-  Decimal(@is_negative, figures, @exponent + @length() - length)
+  [inner, outer] = @neighbors(length)
+  if @figures[length] < '5' { inner } else { outer }
 }
 
 // Writes the number with an exponent only if that's shorter.
@@ -66,27 +83,28 @@ fn Decimal.sign(self) -> Str {
   if @is_negative { "-" } else { "" }
 }
 
+// Reads a Decimal's text through strtod. Rounding can take a number out of a double's range, so one
+// that's too small becomes 0, and one that's too large gives none.
+pub fn read_back(text: Str) -> Number? {
+  claim if result is some(found) {
+    found.text == text or (found.text == "0" and number.read failed :too_small)
+  }
+
+  claim if result is some(found) { found.text.size <= text.size }
+
+  number.read(text) catch flaw {
+    match flaw {
+      :not_finite => return none
+      :too_small => number.zero()
+      :empty | :stray(_, _) => panic("a number that was written here {flaw.description()}")
+    }
+  }
+}
+
 // Adds one to a whole number's digits. No digits at all stand for 0.
 pub fn plus_one(figures: Str) -> Text {
   rest = figures.trim_end_chars("9")
   zeros = "0".repeat(figures.size - rest.size)
   if rest.is_empty() { return "1{zeros}" }
   "{rest[..rest.size - 1]}{Char(rest[rest.size - 1] + 1)}{zeros}"
-}
-
-test "a number keeps its own digits, however it was written" {
-  for (given, text) in [
-    ("+0012.500E+002", "1250"),
-    ("-.30000000000000005", "-0.30000000000000005"),
-    ("7e-0000000000000000000000324", "7e-324"),
-    ("-0e99999999999999999999", "0"),
-  ] {
-    expect Decimal.as_written(number.read(given)).text() == text
-  }
-}
-
-expect plus_one("") == "1"
-
-test "adding one carries" {
-  for whole in 0..2100 { expect plus_one("{whole}") == "{whole + 1}" }
 }

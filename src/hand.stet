@@ -56,14 +56,7 @@ fn table_at(given: [Number], written: [Decimal], zeros: [Size], length: Size) ->
 fn spell(rounded: Decimal, given: Number) -> Number? {
   claim if result is some(found) { found.text.size <= given.text.size }
 
-  text = rounded.text_within(given.text.size) else return given
-  number.read(text) catch flaw {
-    match flaw {
-      :not_finite => return none
-      :too_small => number.zero()
-      else => panic("a spelling that was made here {flaw.description()}")
-    }
-  }
+  decimal.read_back(rounded.text_within(given.text.size) else return given)
 }
 
 fn keeps_terms(band: Band, kept: [Number]) -> Bool {

@@ -7,12 +7,12 @@ import ./compensate
 import ./exact
 import ./hand
 import ./judge { Judge }
-import ./number { Number }
+import ./number { Amount, Number }
 import ./shorten { Start }
 import ./terms
 
 // Lists the powers whose constants are noise, apart from those whose terms matter (rule 3).
-pub fn droppable_powers(band: Band, size: number.Amount) -> List<Size> {
+pub fn droppable_powers(band: Band, size: Amount) -> List<Size> {
   claim every power in result { power < band.given.size }
   claim every power, constant in band.given {
     result.has(power) == (constant.value.abs() < size.value and not terms.matters(band, power))

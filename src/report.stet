@@ -4,9 +4,9 @@ import unicode
 import ./band { Band }
 import ./calibration { Constant }
 import ./curve { Worst }
+import ./decimal { Decimal }
 import ./exact
 import ./number { Amount, Number }
-import ./spelling { Scaled }
 import ./trim { Trimmed }
 
 // The worst error is shown to this many digits.
@@ -109,10 +109,10 @@ table term(power: Size) -> Text {
 
 // Shows more digits if rounding would make an error that's within the budget look as if it weren't.
 fn error_text(error: F64, budget: F64) -> Text {
-  full = Scaled.of(error)
+  full = Decimal.of(error)
   for length in error_digits..full.length() {
-    rounded = full.nearest(length)
-    if F64.from_decimal(rounded.digits, rounded.exponent) <= budget { return rounded.text() }
+    rounded = full.nearest(length).text()
+    if rounded.to_float() is some(shown) and shown <= budget { return rounded }
   }
 
   full.text()

@@ -5,16 +5,6 @@ import ./plain
 
 fn listed(text: Str) -> Text { inputs.joined(alternatives(number.read(text))) }
 
-test "a number is written the shorter way, and plainly in a tie" {
-  expect Scaled.of(-0.0).text() == "0"
-  expect Scaled.of(-12.5).text() == "-12.5"
-  expect Scaled.of(1200.0).text() == "1200"
-  expect Scaled.of(120_000.0).text() == "1.2e5"
-  expect Scaled.of(0.0012).text() == "0.0012"
-  expect Scaled.of(-0.00012).text() == "-1.2e-4"
-  expect Scaled { digits: 100, exponent: -3 }.text() == "0.1"
-}
-
 test "each length is rounded both ways" {
   expect listed("1.234") == "0 1 2 1.2 1.3 1.23 1.24 1.234"
   expect listed("-5.77E-007") == "0 -5e-7 -6e-7 -5.7e-7 -5.8e-7 -5.77e-7"
