@@ -1,9 +1,11 @@
 // Reads a file of constants, which has a line such as `gain = 0.0125` for each power of the raw
 // count, starting with the constant term.
 
-import unicode
-import ./decimal
+import ./layout { is_entry, name_in, value_in }
+import ./naming { begins_well, ends_well, hides_sign }
 import ./number { Flaw, Number }
+import ./numbering { may_follow }
+import ./visible { seen_in }
 
 pub data Constant { line: Int, name: Text, number: Number }
 
@@ -41,37 +43,11 @@ pub fn Refusal.message(self) -> Text {
   }
 }
 
-spec fn seen_in(text: Str) -> [Char] {
-  text.chars.filter(each => not each.is_space() and not unicode.is_default_ignorable(each))
-}
-
-// Every line that isn't blank or a comment has to give a constant. What counts is the first
-// character that can be seen.
-pub spec fn is_entry(line: Str) -> Bool {
-  seen = seen_in(line)
-  seen.size > 0 and seen[0] != '#'
-}
-
-spec fn begins_well(name: Str) -> Bool {
-  seen = seen_in(name)
-  seen.size > 0 and is_word_character(seen[0])
-}
-
-spec fn ends_well(name: Str) -> Bool {
-  seen_in(name).last() is some(last) and (is_word_character(last) or last is ')' | ']')
-}
-
 spec fn has_good_names(lines: [Str]) -> Bool {
   every line in lines {
     if is_entry(line) { begins_well(name_in(line)) and ends_well(name_in(line)) }
   }
 }
-
-spec fn hides_sign(name: Str) -> Bool { seen_in(name).last() is some('-' | '+' | '.' | '−') }
-
-pub spec fn name_in(line: Str) -> Str { line.cut('=').0.trim() }
-
-pub spec fn value_in(line: Str) -> Str { (line.cut('=').1 else "").trim() }
 
 // Each entry has a good name, and gives one constant, with that name and its very text. The first
 // is the constant term.
@@ -186,7 +162,9 @@ pub fn parse(file: [u8]) -> List<Constant> fails Refusal {
   }
 
   claim if fails :hidden_line(line, ending) {
-    1 <= line <= lines.size and is_line_break(ending) and lines[line - 1].char_list().has(ending)
+    1 <= line <= lines.size
+      and layout.is_line_break(ending)
+      and lines[line - 1].char_list().has(ending)
   }
 
   claim if fails :repeated_name(line, name) {
@@ -206,7 +184,7 @@ pub fn parse(file: [u8]) -> List<Constant> fails Refusal {
       any earlier in lines[..index] { is_entry(earlier) and constant.name == name_in(earlier) }
     }
 
-    if is_blank_or_comment(line) {
+    if layout.is_blank_or_comment(line) {
       refuse_hidden_line(line, index + 1)
       continue
     }
@@ -241,35 +219,6 @@ fn refuse_out_of_step(constants: [Constant]) {
   }
 }
 
-// Names that differ only in their numbers have to count up by one.
-fn may_follow(previous: Str, name: Str) -> Bool {
-  first = NumberedName.of(previous) else return true
-  second = NumberedName.of(name) else return true
-  first.before != second.before
-    or first.after != second.after
-    or second.figures == decimal.plus_one(first.figures)
-}
-
-// A name, cut at its last run of the digits 0 to 9. The figures have no leading zeros.
-data NumberedName { before: Str, figures: Str, after: Str }
-
-fn NumberedName.of(name: Str) -> NumberedName? {
-  end = (try name.bytes.find_last_where(byte => byte.is_digit())) + 1
-  before = name[..end].trim_end_chars(decimal.digits)
-  NumberedName { before, figures: name[before.size..end].trim_start_chars("0"), after: name[end..] }
-}
-
-// A comment has to be a whole line, or the slip "1.2#5" would be read as 1.2.
-fn is_blank_or_comment(line: Str) -> Bool {
-  claim result == not is_entry(line)
-
-  for character in line.chars {
-    if is_visible(character) { return character == '#' }
-  }
-
-  true
-}
-
 fn parse_line(line: Str, line_number: Int) -> Constant {
   (before, some(after)) = line.cut('=') else fail Refusal.no_name(line_number)
   name = before.trim()
@@ -280,52 +229,15 @@ fn parse_line(line: Str, line_number: Int) -> Constant {
   Constant { line: line_number, name, number: value }
 }
 
-// A mark at the start of a name, such as // or ;, was likely meant to begin a comment. One at its
-// end, such as - or ., was likely meant for the value.
 fn refuse_bad_name(name: Str, line_number: Int) {
-  claim if seen_in(name).size == 0 {
-    fails :no_name(line) and line == line_number
-  } else if not begins_well(name) {
-    fails :bad_start(line, refused, _) and line == line_number and refused == name
-  } else if not ends_well(name) {
-    fails :bad_end(line, refused, _) and line == line_number and refused == name
-  } else {
-    succeeds
-  }
-
-  claim if succeeds { not hides_sign(name) }
-
-  seen = name.char_list().filter(is_visible)
-  first = seen.first() else fail Refusal.no_name(line_number)
-  if not is_word_character(first) { fail Refusal.bad_start(line_number, name, first) }
-
-  last = seen[seen.size - 1]
-  if not is_word_character(last) and last is not ')' | ']' {
-    fail Refusal.bad_end(line_number, name, last)
+  match naming.flaw(name) {
+    none => {}
+    some(:missing) => fail Refusal.no_name(line_number)
+    some(:bad_start(first)) => fail Refusal.bad_start(line_number, name, first)
+    some(:bad_end(last)) => fail Refusal.bad_end(line_number, name, last)
   }
 }
 
-// An editor may start a new line at any of Unicode's line breaks. If a comment or a name swallowed
-// one, a constant could vanish with it, and all the later ones would move down a power.
 fn refuse_hidden_line(line: Str, line_number: Int) {
-  characters = line.char_list()
-  first = characters.find_where(is_visible) else return
-  last = characters.find_last_where(is_visible) else panic("a character is visible")
-  for at in first..last {
-    if is_line_break(characters[at]) { fail Refusal.hidden_line(line_number, characters[at]) }
-  }
-}
-
-fn is_visible(character: Char) -> Bool {
-  not character.is_space() and not unicode.is_default_ignorable(character)
-}
-
-// A letter, a mark or a number of any script, or `_`. U+FFFD, which stands for a byte that isn't
-// UTF-8, is a symbol.
-fn is_word_character(character: Char) -> Bool {
-  character == '_' or unicode.category(character).label[0] is 'L' | 'M' | 'N'
-}
-
-fn is_line_break(character: Char) -> Bool {
-  character is '\u{b}' | '\u{c}' | '\r' | '\u{85}' | '\u{2028}' | '\u{2029}'
+  if layout.hidden_break(line) is some(ending) { fail Refusal.hidden_line(line_number, ending) }
 }

@@ -307,7 +307,7 @@ test "a name may end with any letter, mark or number, or _, ) or ], and with not
 test "a character that can't be seen neither spoils a name nor saves one" {
   for unseen in unseen_characters() {
     // A line break has its own tests.
-    if unseen == '\n' or is_line_break(unseen) { continue }
+    if unseen == '\n' or layout.is_line_break(unseen) { continue }
 
     expect values_in("{unseen} {unseen}a{unseen} {unseen}= 1") == "1"
     expect refusal("a -{unseen} {unseen}= 1").ends_with("can't end with '-'")
