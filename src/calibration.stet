@@ -10,7 +10,7 @@ import ./visible { seen_in }
 pub data Constant { line: Int, name: Text, number: Number }
 
 pub fn Constant.message(self, fault: Str) -> Text {
-  "line {@line}: constant {@name} = \"{@number.text}\" {fault}"
+  value_message(@line, @name, @number.text, fault)
 }
 
 pub type Refusal =
@@ -36,11 +36,14 @@ pub fn Refusal.message(self) -> Text {
     :hidden_line(line, ending) =>
       "line {line}: {number.identify(ending)} may look like a new line, but isn't a line feed"
     :repeated_name(line, name) => "line {line}: constant {name} is given twice"
-    :bad_constant(line, name, text, flaw) =>
-      "line {line}: constant {name} = \"{text}\" {flaw.description()}"
+    :bad_constant(line, name, text, flaw) => value_message(line, name, text, flaw.description())
     :out_of_step(line, name) => "line {line}: constant {name} is numbered out of step, "
       + "so list every power, constant term first, with 0 for a missing one"
   }
+}
+
+fn value_message(line: Int, name: Str, value: Str, fault: Str) -> Text {
+  "line {line}: constant {name} = \"{value}\" {fault}"
 }
 
 spec fn has_good_names(lines: [Str]) -> Bool {
@@ -58,10 +61,30 @@ pub spec fn are_constants_of(constants: [Constant], lines: [Str]) -> Bool {
   }
 }
 
-spec fn is_on_its_line(constant: Constant, lines: [Str]) -> Bool {
-  1 <= constant.line <= lines.size
-    and is_entry(lines[constant.line - 1])
-    and constant.name == name_in(lines[constant.line - 1])
+// The line with this number is an entry, and has this name.
+spec fn is_on_line(name: Str, line: Int, lines: [Str]) -> Bool {
+  1 <= line <= lines.size and is_entry(lines[line - 1]) and name == name_in(lines[line - 1])
+}
+
+spec fn are_on_their_lines(constants: [Constant], lines: [Str]) -> Bool {
+  every constant in constants { is_on_line(constant.name, constant.line, lines) }
+}
+
+spec fn has_no_stray_character(lines: [Str]) -> Bool {
+  every line in lines {
+    if is_entry(line) { number.is_decimal_text(value_in(line)) }
+  }
+}
+
+// No sign or point is lost just before the `=`, whatever the rule for names may be.
+spec fn hide_no_sign(constants: [Constant]) -> Bool {
+  every constant in constants { not hides_sign(constant.name) }
+}
+
+spec fn have_different_names(constants: [Constant]) -> Bool {
+  every power, constant in constants {
+    every lower in constants[..power] { lower.name != constant.name }
+  }
 }
 
 spec fn are_in_step(constants: [Constant]) -> Bool {
@@ -79,66 +102,16 @@ spec fn is_first_out_of_step(line: Int, name: Str, constants: [Constant]) -> Boo
 
 pub fn parse(file: [u8]) -> List<Constant> fails Refusal {
   spec lines = file.utf8_lossy().trim_prefix("\u{feff}").lines()
-  claim if succeeds { are_constants_of(result, lines) }
+
+  // What's true of a file that's accepted.
   claim if succeeds {
-    every constant in result { is_on_its_line(constant, lines) }
+    are_constants_of(result, lines) and are_on_their_lines(result, lines)
   }
 
-  // The first bad name is the one that's reported, ahead of any value on its own line or below.
-  claim if fails :bad_start(line, _, _) | :bad_end(line, _, _) {
-    1 <= line <= lines.size and has_good_names(lines[..line - 1])
-  }
+  claim if succeeds { has_no_stray_character(lines) and hide_no_sign(result) }
+  claim if succeeds { have_different_names(result) and are_in_step(result) }
 
-  claim if fails :bad_constant(line, _, _, _) {
-    1 <= line <= lines.size and has_good_names(lines[..line])
-  }
-
-  // No sign or point is lost just before the `=`, whatever the rule for names may be.
-  claim if succeeds {
-    every constant in result { not hides_sign(constant.name) }
-  }
-
-  // No name is given twice.
-  claim if succeeds {
-    every power, constant in result {
-      every lower in result[..power] { lower.name != constant.name }
-    }
-  }
-
-  // No name is out of step with the one before it.
-  claim if succeeds { are_in_step(result) }
-
-  // A name that's refused for that is the first, in a file whose every constant was read.
-  claim if fails :out_of_step(line, name) {
-    any refuse_out_of_step(all) failed _ {
-      are_constants_of(all, lines) and is_first_out_of_step(line, name, all)
-    }
-  }
-
-  claim if fails :out_of_step(line, name) {
-    1 <= line <= lines.size and name == name_in(lines[line - 1])
-  }
-
-  // A file is never accepted if a value has a stray character.
-  claim if succeeds {
-    every line in lines {
-      if is_entry(line) { number.is_decimal_text(value_in(line)) }
-    }
-  }
-
-  // The constant that's named is the one whose value was refused, and the line is its own.
-  claim if fails :bad_constant(line, name, text, _) {
-    1 <= line <= lines.size
-      and is_entry(lines[line - 1])
-      and name == name_in(lines[line - 1])
-      and text == value_in(lines[line - 1])
-      and number.read(text: text) failed _
-  }
-
-  // A value that's refused is never skipped, or reported as something else.
-  claim if number.read failed _ { fails :bad_constant(_, _, _, _) }
-
-  // A file is refused for no other reason than one that's true of it.
+  // A file is refused only for a reason that's true of it. These are in the order of Refusal.
   claim if fails :no_constants { lines.filter(line => is_entry(line)).size == 0 }
   claim if fails :no_name(line) {
     1 <= line <= lines.size
@@ -147,16 +120,12 @@ pub fn parse(file: [u8]) -> List<Constant> fails Refusal {
   }
 
   claim if fails :bad_start(line, name, _) {
-    1 <= line <= lines.size
-      and is_entry(lines[line - 1])
-      and name == name_in(lines[line - 1])
-      and not begins_well(name)
+    is_on_line(name, line, lines) and has_good_names(lines[..line - 1]) and not begins_well(name)
   }
 
   claim if fails :bad_end(line, name, _) {
-    1 <= line <= lines.size
-      and is_entry(lines[line - 1])
-      and name == name_in(lines[line - 1])
+    is_on_line(name, line, lines)
+      and has_good_names(lines[..line - 1])
       and begins_well(name)
       and not ends_well(name)
   }
@@ -168,9 +137,24 @@ pub fn parse(file: [u8]) -> List<Constant> fails Refusal {
   }
 
   claim if fails :repeated_name(line, name) {
-    1 <= line <= lines.size
-      and name == name_in(lines[line - 1])
+    is_on_line(name, line, lines)
       and any earlier in lines[..line - 1] { is_entry(earlier) and name == name_in(earlier) }
+  }
+
+  // A bad value is never skipped or reported as something else, but a bad name comes ahead of it.
+  claim if number.read failed _ { fails :bad_constant(_, _, _, _) }
+  claim if fails :bad_constant(line, name, text, _) {
+    is_on_line(name, line, lines)
+      and has_good_names(lines[..line])
+      and text == value_in(lines[line - 1])
+      and number.read(text: text) failed _
+  }
+
+  // This name is the first that's out of step, in a file whose every constant was read.
+  claim if fails :out_of_step(line, name) {
+    is_on_line(name, line, lines) and any refuse_out_of_step(all) failed _ {
+      are_constants_of(all, lines) and is_first_out_of_step(line, name, all)
+    }
   }
 
   // A byte that isn't UTF-8 becomes U+FFFD, so that its constant can still be refused by name.
@@ -178,8 +162,7 @@ pub fn parse(file: [u8]) -> List<Constant> fails Refusal {
   var constants = List<Constant>()
   for index, line in contents.trim_prefix("\u{feff}").lines() {
     invariant are_constants_of(constants, lines[..index])
-    invariant every constant in constants { is_on_its_line(constant, lines) }
-    invariant every constant in constants { not hides_sign(constant.name) }
+    invariant are_on_their_lines(constants, lines) and hide_no_sign(constants)
     invariant every constant in constants {
       any earlier in lines[..index] { is_entry(earlier) and constant.name == name_in(earlier) }
     }
