@@ -153,3 +153,27 @@ pub fn nearly_short_sensor(edit rng: Rng) -> Sensor {
     zero_below: if has_noise { "1e-{2 * ripple.size + 2}" } else { "0" },
   }
 }
+
+// A curve for Stet to generate, with no seed. Its short constants and round budgets give ties that
+// the long constants above seldom do, and a curve that fails can be shrunk.
+pub data SmallCurve<size> {
+  constants: [SmallConstant; size],
+  first: i8,
+  width: u8,
+  hundredths: u16,
+}
+
+// It has up to five digits, and is scaled to suit its power.
+pub data SmallConstant { digits: i16, shift: Shift }
+pub type Shift = Int where 0 <= it <= 3
+
+pub fn SmallCurve.sensor(self) -> Sensor {
+  Sensor {
+    constants: List.filled_by(size, power => {
+      "{@constants[power].digits}e-{@constants[power].shift + 2 * power}"
+    }),
+    first: @first,
+    last: Int(@first) + @width,
+    budget: "{@hundredths}e-2",
+  }
+}

@@ -1,10 +1,8 @@
 import random
 import ./curve { Counts }
-import ./instrument { Arithmetic }
-import ./shorten
-import ./drawn as inherited
+import ./drawn { SmallCurve }
 import ./inputs
-import ./number
+import ./instrument { Arithmetic }
 import ./plain { Sensor }
 
 fn trimmed(
@@ -66,83 +64,6 @@ test "an error between the probes is caught" {
   expect trimmed("10.9 0.0103 9.9e-6", 0, 3100, "1.1249") == "11 0.01 1e-5"
 }
 
-// A constant of up to five digits, of a size that suits its power.
-data Drawn { digits: i16, shift: Shift }
-type Shift = Int where 0 <= it <= 3
-
-fn drawn_curve(drawn: [Drawn]) -> List<Number> {
-  List.filled_by(drawn.size, power => {
-    number.read("{drawn[power].digits}e-{drawn[power].shift + 2 * power}")
-  })
-}
-
-// A plain version of the comparison, in floats, which are good to about 1e-9 on these curves.
-fn plain_worst(given: [Number], printed: [Number], counts: Counts) -> F64 {
-  var worst = 0.0
-  for count in counts.first..=counts.last {
-    var difference = 0.0
-    for power, constant in given {
-      keyed_in = printed[power].text.to_float() else panic("a printed constant is a number")
-      difference += (keyed_in - constant.value) * F64(count).powi(power)
-    }
-
-    worst = max(worst, difference.abs())
-  }
-
-  worst
-}
-
-// The spellings that a constant may have. They include 0 only if its term is within the budget.
-fn plain_choices(constant: Number, power: Int, counts: Counts, budget: Number) -> List<Number> {
-  largest = constant.value.abs() * F64(max(counts.first.abs(), counts.last.abs())).powi(power)
-  plain.roundings(constant.text)
-    .map(text => number.read(text))
-    .filter(each => each.value != 0.0 or largest < budget.value - 1e-9)
-}
-
-test "the budget holds, and no constant could be shorter" (
-  drawn: [Drawn; 4],
-  first: i8,
-  width: u8,
-  hundredths: u16,
-) {
-  given = drawn_curve(drawn)
-  counts = Counts { first, last: Int(first) + width }
-  budget = number.read("{hundredths}e-2")
-  result = trim(Band { given, counts, budget, arithmetic: :exact }, number.zero())
-  expect plain_worst(given, result.constants, counts) <= budget.value + 1e-9
-
-  for power, kept in result.constants {
-    expect kept.text.size <= given[power].text.size
-    for shorter in plain_choices(given[power], power, counts, budget)
-        .filter(each => each.digits() < kept.digits()) {
-      var changed = copy result.constants
-      changed[power] = shorter
-      expect plain_worst(given, changed, counts) > budget.value - 1e-9
-    }
-  }
-}
-
-test "two constants get the fewest digits of any pair of spellings" (
-  drawn: [Drawn; 2],
-  first: i8,
-  width: u8,
-  hundredths: u16,
-) {
-  given = drawn_curve(drawn)
-  counts = Counts { first, last: Int(first) + width }
-  budget = number.read("{hundredths}e-2")
-  kept = trim(Band { given, counts, budget, arithmetic: :exact }, number.zero()).constants
-    .sum(constant => constant.digits())
-
-  for offset in plain_choices(given[0], 0, counts, budget) {
-    for gain in plain_choices(given[1], 1, counts, budget) {
-      if offset.digits() + gain.digits() >= kept { continue }
-      expect plain_worst(given, [offset, gain], counts) > budget.value - 1e-9
-    }
-  }
-}
-
 fn expect_rules(sensor: Sensor) {
   band = inputs.band_of(sensor)
   size = number.read(sensor.zero_below)
@@ -164,19 +85,34 @@ fn expect_rules(sensor: Sensor) {
   expect every power, given in sensor.constants { kept[power].size <= given.size }
 }
 
+test "small constants keep the budget, and none could be shorter" (small: SmallCurve<4>) {
+  expect_rules(small.sensor())
+}
+
+test "two constants get the fewest digits of any pair of spellings" (small: SmallCurve<2>) {
+  sensor = small.sensor()
+  kept = number.total_digits(trim(inputs.band_of(sensor), number.zero()).constants)
+  for offset in plain.roundings(sensor.constants[0]) {
+    for gain in plain.roundings(sensor.constants[1]) {
+      if plain.digits(offset) + plain.digits(gain) >= kept { continue }
+      expect not (sensor.keeps_terms([offset, gain]) and sensor.keeps_budget([offset, gain]))
+    }
+  }
+}
+
 test "constants of real length keep the budget, and none could be shorter" (seed: u64) {
   var rng = random.new(seed)
-  expect_rules(inherited.sensor(edit rng))
+  expect_rules(drawn.sensor(edit rng))
 }
 
 test "in floats, a sensor keeps the same rules or gets its first refusal" (seed: u64) {
   var rng = random.new(seed)
-  expect_rules(inherited.float_sensor(edit rng))
+  expect_rules(drawn.float_sensor(edit rng))
 }
 
 test "a curve that's near short constants gets no more digits than a hand table" (seed: u64) {
   var rng = random.new(seed)
-  expect_rules(inherited.nearly_short_sensor(edit rng))
+  expect_rules(drawn.nearly_short_sensor(edit rng))
 }
 
 // 7.1e-46 and 8e-46 are both stored as the smallest float, and 7e-46 as 0. The offset swallows
