@@ -1,5 +1,5 @@
 #!/usr/bin/env python3
-# Trims each sensor in sensors/, and drawn ones on converters of 16 to 62 bits, with the built
+# Trims each sensor in sensors/, and drawn ones on converters of 8 to 62 bits, with the built
 # program. Checks each table that it prints in exact fractions, and so shares no arithmetic with it.
 import math
 import os
