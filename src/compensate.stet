@@ -7,9 +7,9 @@ import ./curve
 import ./exact
 import ./instrument
 import ./judge { Judge }
+import ./moves
 import ./number { Number }
 import ./polynomial { evaluate }
-import ./moves
 
 // The combinations multiply with each constant, and forty constants have far too many to rule out.
 // So a search gives up after this many steps, divided by the square of the number of constants:

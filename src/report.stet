@@ -3,7 +3,7 @@
 import unicode
 import ./band { Band }
 import ./calibration { Constant }
-import ./curve { Worst }
+import ./curve { Counts, Worst }
 import ./decimal { Decimal }
 import ./exact
 import ./number { Amount, Number }
@@ -46,10 +46,11 @@ pub fn text(given: [Constant], trimmed: Trimmed, band: Band) -> Text {
   }
 
   rows = rows_of(given, trimmed.constants)
+  Counts { first, last } = band.counts
   """
     {unicode.format_table(rows, [:left, :left, :left, :right, :left, :right])}
     {digits_line(given, trimmed.constants)}
-    Budget:       {band.budget.text} at every raw count from {band.counts.first} to {band.counts.last}
+    Budget:       {band.budget.text} at every raw count from {first} to {last}
     {error_lines(trimmed, band)}
     """
 }

@@ -5,8 +5,8 @@ import ./band { Band }
 import ./curve { Counts }
 import ./hand
 import ./judge { Judge }
-import ./number { Number }
 import ./moves
+import ./number { Number }
 
 // The search starts with probes at the ends of this many equal parts of the range. That affects how
 // often it has to try again, and never whether the budget holds.
