@@ -106,8 +106,11 @@ pub fn straighten(coefficients: [Integer], first: Int, last: Int) -> (Integer, I
     line = height(coefficients, first) + (count - first) * height(slope, last)
     (height(coefficients, count) - line).abs() <= most_bend.value() * spread.value()
   } by {
+    // The curve is off the line by its bend, times the distances to the two ends.
     prove height(coefficients, count)
       == height(coefficients, first) + (count - first) * height(slope, count)
+
+    // That's because the slope is off its last value by the bend, times the distance to the end.
     prove height(slope, count) == height(slope, last) + (count - last) * height(bend, count)
 
     // The distances to the two ends multiply to at most a quarter of the width squared.
@@ -127,6 +130,7 @@ proof fn is_largest_midway(done: Int, left: Int, spread: Int) {
   require done >= 0 and left >= 0 and (done + left) * (done + left) < 4 * (spread + 1)
   claim 0 <= done * left <= spread
 
+  // The width squared is four times their product, plus this square.
   prove (done - left) * (done - left) >= 0
 }
 
